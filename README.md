@@ -1,0 +1,3 @@
+# ruletable
+
+A full-screen terminal editor for a table of business rules.

@@ -1,0 +1,67 @@
+// What a table is, and what it means: which rows match a case, and which outcome the case gets.
+// Every claim about gaps, conflicts and merges is stated in these terms.
+//
+// A case is a list of Ints, with a value for each column. A number is counted in its column's
+// smallest step, so 12.50 is 1250, and a choice is its position in its column's list.
+
+// Numbers have at most 18 digits, so that they are exact in an Int.
+pub const max_number = 999_999_999_999_999_999
+
+pub type Number = Int where -max_number <= it <= max_number
+pub type Places = Int where 0 <= it <= 18
+
+pub data End { value: Number, is_included: Bool }
+
+// A range with its ends as they were written. A missing end sets no limit.
+pub data Range { low: End? = none, high: End? = none }
+
+pub type Kind = number(places: Places, allowed: Range) | choice(names: List<Text>)
+pub data Column { name: Text, kind: Kind }
+
+pub type Cell = anything | range(Range) | one_of(List<Int>)
+pub data Row { cells: List<Cell>, outcome: Text }
+
+pub data Table { columns: List<Column> = [], rows: List<Row> = [] }
+
+pub fn Range.has(self, value: Int) -> Bool {
+  if @low is some(end) and (value < end.value or (value == end.value and not end.is_included)) {
+    return false
+  }
+
+  if @high is some(end) and (value > end.value or (value == end.value and not end.is_included)) {
+    return false
+  }
+
+  true
+}
+
+pub fn Cell.accepts(self, value: Int) -> Bool {
+  match self {
+    :anything => true
+    :range(range) => range.has(value)
+    :one_of(choices) => choices.has(value)
+  }
+}
+
+pub fn Column.allows(self, value: Int) -> Bool {
+  match @kind {
+    :number(_, allowed) => -max_number <= value <= max_number and allowed.has(value)
+    :choice(names) => 0 <= value < names.size
+  }
+}
+
+// Whether these values are a case that can occur.
+pub fn is_case(columns: [Column], case: [Int]) -> Bool {
+  case.size == columns.size and every at in 0..columns.size { columns[at].allows(case[at]) }
+}
+
+pub fn matches(cells: [Cell], case: [Int]) -> Bool {
+  case.size == cells.size and every at in 0..cells.size { cells[at].accepts(case[at]) }
+}
+
+// The first row that matches a case decides it.
+pub fn deciding_row(rows: [Row], case: [Int]) -> Size? {
+  rows.find_where(row => matches(row.cells, case))
+}
+
+pub fn outcome(rows: [Row], case: [Int]) -> Text? { rows[try deciding_row(rows, case)].outcome }
