@@ -1,0 +1,134 @@
+// Sets of one column's values, which are never empty. A range's ends are turned into its first and
+// last value here, once, so that no search has to think about which ends are included.
+import ./rules { Cell, Column, Number, Range, max_number }
+
+pub data Span { first: Number, last: Number } where first <= last
+pub type Choices = List<Int> where it.size > 0
+pub type Values = span(Span) | choices(Choices)
+
+const mixed_kinds = "a column's values are all numbers or all choices"
+
+pub fn Values.has(self, value: Int) -> Bool {
+  match self {
+    :span(span) => span.first <= value <= span.last
+    :choices(choices) => choices.has(value)
+  }
+}
+
+// Picks the first choice, or the number nearest to zero, which is at a range's end if it can be.
+pub fn Values.example(self) -> Int {
+  claim @has(result)
+
+  match self {
+    :span(span) => min(max(span.first, 0), span.last)
+    :choices(choices) => choices[0]
+  }
+}
+
+fn span_of(first: Int, last: Int) -> Values? {
+  if first <= last { :span(Span { first, last }) } else { none }
+}
+
+fn choices_of(take choices: List<Int>) -> Values? {
+  if choices.is_empty() { none } else { :choices(choices) }
+}
+
+fn in_range(range: Range) -> Values? {
+  first = match range.low {
+    some(end) => if end.is_included { end.value } else { end.value + 1 }
+    none => -max_number
+  }
+
+  last = match range.high {
+    some(end) => if end.is_included { end.value } else { end.value - 1 }
+    none => max_number
+  }
+
+  span_of(first, last)
+}
+
+pub fn allowed_by(column: Column) -> Values? {
+  claim every value: Int {
+    (result is some(values) and values.has(value)) == column.allows(value)
+  }
+
+  match column.kind {
+    :number(_, allowed) => in_range(allowed)
+    :choice(names) => choices_of(List.filled_by(names.size, at => at))
+  }
+}
+
+// Returns none if the cell accepts no value that can occur in its column.
+pub fn accepted_by(column: Column, cell: Cell) -> Values? {
+  claim every value: Int {
+    (result is some(values) and values.has(value)) == (column.allows(value) and cell.accepts(value))
+  }
+
+  allowed = try allowed_by(column)
+  match cell {
+    :anything => allowed
+    :range(range) => allowed.shared_with(try in_range(range))
+    :one_of(choices) => allowed.shared_with(try choices_of(choices))
+  }
+}
+
+pub fn Values.shared_with(self, other: Values) -> Values? {
+  claim every value: Int {
+    (result is some(values) and values.has(value)) == (@has(value) and other.has(value))
+  }
+
+  match (self, other) {
+    (:span(a), :span(b)) => span_of(max(a.first, b.first), min(a.last, b.last))
+    (:choices(a), :choices(b)) => choices_of(a.filter(choice => b.has(choice)))
+    else => panic(mixed_kinds)
+  }
+}
+
+pub fn Values.overlaps(self, other: Values) -> Bool {
+  claim if not result {
+    every value: Int { not (@has(value) and other.has(value)) }
+  }
+
+  match (self, other) {
+    (:span(a), :span(b)) => a.first <= b.last and b.first <= a.last
+    (:choices(a), :choices(b)) => a.any(choice => b.has(choice))
+    else => panic(mixed_kinds)
+  }
+}
+
+pub fn Values.is_within(self, other: Values) -> Bool {
+  claim if result {
+    every value: Int {
+      if @has(value) { other.has(value) }
+    }
+  }
+
+  match (self, other) {
+    (:span(a), :span(b)) => b.first <= a.first and a.last <= b.last
+    (:choices(a), :choices(b)) => a.all(choice => b.has(choice))
+    else => panic(mixed_kinds)
+  }
+}
+
+// Cuts these values into parts that are each wholly inside `other` or wholly outside it. Those
+// outside come first, since a search is likelier to find a gap there.
+pub fn Values.cut_by(self, other: Values) -> List<Values> {
+  claim every value: Int {
+    @has(value) == any part in result { part.has(value) }
+  }
+
+  var parts = List<Values>()
+  match (self, other) {
+    (:span(a), :span(b)) => {
+      if span_of(a.first, min(a.last, b.first - 1)) is some(below) { parts.push(below) }
+      if span_of(max(a.first, b.last + 1), a.last) is some(above) { parts.push(above) }
+    }
+    (:choices(a), :choices(b)) => {
+      if choices_of(a.filter(choice => not b.has(choice))) is some(outside) { parts.push(outside) }
+    }
+    else => panic(mixed_kinds)
+  }
+
+  if @shared_with(other) is some(inside) { parts.push(inside) }
+  parts
+}
