@@ -33,7 +33,7 @@ fn choices_of(take choices: List<Int>) -> Values? {
   if choices.is_empty() { none } else { :choices(choices) }
 }
 
-fn in_range(range: Range) -> Values? {
+pub fn in_range(range: Range) -> Values? {
   first = match range.low {
     some(end) => if end.is_included { end.value } else { end.value + 1 }
     none => -max_number

@@ -1,0 +1,200 @@
+// How cells, values and columns are written, on the screen, in the file and in an export.
+import decimal
+import unicode
+import ./rules { Cell, Column, End, Number, Places, Range }
+import ./values
+
+pub const anything_mark = "*"
+
+// Why some text was refused, in words for the user.
+pub data Problem { message: Text }
+
+pub fn problem(take message: Text) -> Problem { Problem { message } }
+
+// Reads the name of a column or a choice, or an outcome. `what` is for the message.
+pub fn read_name(text: Str, what: Str) -> Text {
+  name = unicode.trim(text)
+  if name.is_empty() { fail problem("{what} can't be blank") }
+  if name.chars.any(char => char.is_unsafe_to_print()) {
+    fail problem("{what} can't have control characters")
+  }
+
+  name
+}
+
+pub fn is_same_name(a: Str, b: Str) -> Bool { a == b or unicode.name_key(a) == unicode.name_key(b) }
+
+fn is_digits(text: Str) -> Bool {
+  not text.is_empty() and text.bytes.all(byte => byte.is_digit())
+}
+
+// A number is refused, and never rounded, if it's finer than its column.
+fn read_number(written: Str, places: Places) -> Number {
+  text = unicode.trim(written)
+  if text.is_empty() { fail problem("a number is missing") }
+
+  // Both sides of a point need a digit, or 0...5 would be read as 0 to .5.
+  (whole, after_point) = text.trim_prefix("-").cut('.')
+  fraction = after_point else "0"
+  if not (is_digits(whole) and is_digits(fraction)) { fail problem("\"{text}\" isn't a number") }
+  if fraction.size > places and fraction.bytes[places..].any(digit => digit != '0') {
+    if places == 0 { fail problem("{text} isn't a whole number") }
+    fail problem("{text} has more than {places.with_noun("decimal place", "decimal places")}")
+  }
+
+  steps = decimal.read(text, places) else fail problem("{text} is too large")
+  Number.of(steps) else fail problem("{text} is too large")
+}
+
+fn number_text(number: Int, places: Places) -> Text {
+  text = decimal.text(number, places)
+  text.trim_suffix(".{"0".repeat(places)}")
+}
+
+// Reads one end, such as "<= 30", into the range.
+fn read_comparison(written: Str, places: Places, edit range: Range) {
+  text = unicode.trim(written)
+  is_low = text.starts_with(">")
+  rest = text.strip_prefix(if is_low { ">" } else { "<" })
+    else fail problem("each end starts with <, <=, > or >=")
+  edit end = if is_low { range.low } else { range.high }
+  if end is not none {
+    fail problem("a range has only one low end and one high end")
+  }
+
+  end = End {
+    value: read_number(rest.trim_prefix("="), places),
+    is_included: rest.starts_with("="),
+  }
+}
+
+// Reads "5", "10..20", "< 5" or "> 10 and <= 20". The mark for anything has no ends.
+pub fn read_range(written: Str, places: Places) -> Range {
+  text = unicode.trim(written)
+  if is_anything(text) { return Range {} }
+  if text.starts_with("<") or text.starts_with(">") {
+    var range = Range {}
+    for part in text.lower_ascii().split_text("and") { read_comparison(part, places, edit range) }
+    return range
+  }
+
+  (low, high) = text.cut_text("..")
+  Range {
+    low: End { value: read_number(low, places), is_included: true },
+    high: End { value: read_number(high else low, places), is_included: true },
+  }
+}
+
+fn end_text(sign: Str, end: End, places: Places) -> Text {
+  "{sign}{if end.is_included { "=" } else { "" }} {number_text(end.value, places)}"
+}
+
+pub fn range_text(range: Range, places: Places) -> Text {
+  match (range.low, range.high) {
+    (none, none) => anything_mark
+    (some(low), none) => end_text(">", low, places)
+    (none, some(high)) => end_text("<", high, places)
+    (some(low), some(high)) if not (low.is_included and high.is_included) => {
+      "{end_text(">", low, places)} and {end_text("<", high, places)}"
+    }
+    (some(low), some(high)) if low == high => number_text(low.value, places)
+    (some(low), some(high)) => "{number_text(low.value, places)}..{number_text(high.value, places)}"
+  }
+}
+
+fn is_anything(text: Str) -> Bool { text.is_empty() or text == anything_mark }
+
+fn read_choice(written: Str, names: [Text]) -> Size {
+  text = read_name(written, "a choice")
+  names.find_where(name => name == text)
+    else names.find_where(name => is_same_name(name, text))
+    else fail problem("\"{text}\" isn't one of: {names.join(", ")}")
+}
+
+// A cell that could never match is refused, since it's surely a slip.
+pub fn read_cell(column: Column, written: Str) -> Cell {
+  text = unicode.trim(written)
+  if is_anything(text) { return :anything }
+  cell: Cell = match column.kind {
+    :number(places, _) => :range(read_range(text, places))
+    :choice(names) => {
+      var chosen = List<Int>()
+      for part in text.split(',') { chosen.push_unique(read_choice(part, names)) }
+      :one_of(chosen.sorted())
+    }
+  }
+
+  if values.accepted_by(column, cell) is none {
+    fail problem("no value fits {text}, since the column takes {kind_text(column)}")
+  }
+
+  cell
+}
+
+pub fn cell_text(column: Column, cell: Cell) -> Text {
+  match (cell, column.kind) {
+    (:anything, _) => anything_mark
+    (:range(range), :number(places, _)) => range_text(range, places)
+    (:one_of(chosen), :choice(names)) => chosen.map(at => names[at]).join(", ")
+    else => panic("a cell is of its column's kind")
+  }
+}
+
+// Reads one value of a case.
+pub fn read_value(column: Column, text: Str) -> Int {
+  claim if succeeds { column.allows(result) }
+
+  value: Int = match column.kind {
+    :number(places, _) => read_number(text, places)
+    :choice(names) => read_choice(text, names)
+  }
+
+  if not column.allows(value) { fail problem("the column takes {kind_text(column)}") }
+  value
+}
+
+pub fn value_text(column: Column, value: Int) -> Text {
+  match column.kind {
+    :number(places, _) => decimal.text(value, places)
+    :choice(names) => names[value]
+  }
+}
+
+// Says which values a column takes, as in "whole numbers, 0..365".
+pub fn kind_text(column: Column) -> Text {
+  match column.kind {
+    :choice(names) => names.join(", ")
+    :number(places, allowed) => {
+      steps = if places == 0 { "whole numbers" } else { "steps of {decimal.text(1, places)}" }
+      if allowed == Range {} { steps } else { "{steps}, {range_text(allowed, places)}" }
+    }
+  }
+}
+
+pub fn read_places(text: Str) -> Places {
+  places = unicode.trim(text).to_int() else fail problem("write a number from 0 to 18")
+  Places.of(places) else fail problem("write a number from 0 to 18")
+}
+
+// Reads the range that a number column allows.
+pub fn read_allowed(text: Str, places: Places) -> Range {
+  range = read_range(text, places)
+  if values.in_range(range) is none { fail problem("no value fits {unicode.trim(text)}") }
+  range
+}
+
+// Reads the list that a choice column offers.
+pub fn read_choice_names(text: Str) -> List<Text> {
+  var names = List<Text>(), keys = Set<Text>()
+  for part in text.split(',') {
+    name = read_name(part, "a choice")
+    if name == anything_mark {
+      fail problem("{anything_mark} means anything, so it's not a choice")
+    }
+
+    if not keys.add(unicode.name_key(name)) { fail problem("\"{name}\" is listed twice") }
+    names.push(name)
+  }
+
+  names
+}
