@@ -1,6 +1,6 @@
 // A region is all the cases that take each column's value from a given set, as a row's cases do.
 // Every check of a table comes down to one question: which parts of this region do those not cover?
-import ./rules { Cell, Column, is_case, matches }
+import ./rules { Cell, Column, Table, is_case, matches }
 import ./values { Values, accepted_by }
 
 // The searches copy lists of regions, so the sides are shared.
@@ -185,4 +185,17 @@ pub fn find_uncovered(region: Region, covers: [Region]) -> List<Int>? {
 
   parts = uncovered(region, covers, 1)
   (try parts.first()).example()
+}
+
+// Returns the cases of each row.
+pub fn row_regions(table: Table) -> List<Region> {
+  claim result.size == table.rows.size
+  claim every at in 0..result.size {
+    every case: List<Int> {
+      holds(result[at], case)
+        == (is_case(table.columns, case) and matches(table.rows[at].cells, case))
+    }
+  }
+
+  table.rows.map(row => region_of(table.columns, row.cells))
 }
