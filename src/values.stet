@@ -1,6 +1,6 @@
 // Sets of one column's values, which are never empty. A range's ends are turned into its first and
 // last value here, once, so that no search has to think about which ends are included.
-import ./rules { Cell, Column, Number, Range, max_number }
+import ./rules { Cell, Column, End, Number, Places, Range, max_number }
 
 pub data Span { first: Number, last: Number } where first <= last
 pub type Choices = List<Int> where it.size > 0
@@ -117,6 +117,12 @@ pub fn Values.cut_by(self, other: Values) -> List<Values> {
     @has(value) == any part in result { part.has(value) }
   }
 
+  claim every part in result {
+    every a: Int, b: Int {
+      if part.has(a) and part.has(b) { other.has(a) == other.has(b) }
+    }
+  }
+
   var parts = List<Values>()
   match (self, other) {
     (:span(a), :span(b)) => {
@@ -131,4 +137,46 @@ pub fn Values.cut_by(self, other: Values) -> List<Values> {
 
   if @shared_with(other) is some(inside) { parts.push(inside) }
   parts
+}
+
+// Writes one end of a span. `outside` is the value next to it, which is used if it's rounder:
+// people write "> 100" and not ">= 100.01".
+fn end_at(inside: Number, outside: Number, places: Places) -> End {
+  is_rounder = places > 0 and outside % 10 == 0
+  End { value: if is_rounder { outside } else { inside }, is_included: not is_rounder }
+}
+
+// Returns a cell for these values, which leaves out the limits that the column sets anyway.
+pub fn cell_for(column: Column, values: Values) -> Cell {
+  claim every value: Int {
+    if column.allows(value) { result.accepts(value) == values.has(value) }
+  }
+
+  allowed = allowed_by(column) else panic("a column that allows nothing is refused")
+  if allowed.is_within(values) { return :anything }
+  match (values, allowed, column.kind) {
+    (:choices(choices), _, _) => :one_of(choices)
+    (:span(span), :span(whole), :number(places, _)) => {
+      if span.first == span.last {
+        only = End { value: span.first, is_included: true }
+        return :range(Range { low: only, high: only })
+      }
+
+      var range = Range {}
+      if span.first > whole.first { range.low = end_at(span.first, span.first - 1, places) }
+      if span.last < whole.last { range.high = end_at(span.last, span.last + 1, places) }
+      :range(range)
+    }
+    else => panic(mixed_kinds)
+  }
+}
+
+// Returns the longest run of these values that has `kept` and none of `other`.
+pub fn Values.apart_from(self, other: Values, kept: Int) -> Values {
+  require @has(kept) and not other.has(kept)
+  claim every value: Int {
+    if result.has(value) { @has(value) and not other.has(value) }
+  }
+
+  @cut_by(other).first_where(part => part.has(kept)) else panic("a cut loses no value")
 }

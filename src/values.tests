@@ -1,5 +1,3 @@
-import ./rules { End }
-
 const days = Column { name: "Days", kind: :number(0, Range {}) }
 
 fn span(first: Int, last: Int) -> Values { :span(Span { first, last }) }
