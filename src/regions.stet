@@ -187,15 +187,18 @@ pub fn find_uncovered(region: Region, covers: [Region]) -> List<Int>? {
   (try parts.first()).example()
 }
 
-// Returns the cases of each row.
-pub fn row_regions(table: Table) -> List<Region> {
-  claim result.size == table.rows.size
-  claim every at in 0..result.size {
+pub spec fn are_regions_of(regions: [Region], table: Table) -> Bool {
+  regions.size == table.rows.size and every at in 0..regions.size {
     every case: List<Int> {
-      holds(result[at], case)
+      holds(regions[at], case)
         == (is_case(table.columns, case) and matches(table.rows[at].cells, case))
     }
   }
+}
+
+// Returns the cases of each row.
+pub fn row_regions(table: Table) -> List<Region> {
+  claim are_regions_of(result, table)
 
   table.rows.map(row => region_of(table.columns, row.cells))
 }

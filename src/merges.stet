@@ -1,0 +1,164 @@
+// Finds the pairs of rows that one row could replace without changing any case's outcome.
+import ./reach { Reach }
+import ./regions {
+  Region, are_regions_of, find_uncovered, holds, is_in_any, region_of, row_regions,
+}
+import ./rules { Cell, End, Range, Row, Table, deciding_row, is_case, matches, outcome }
+
+// The first row gets these cells, and the second is removed.
+pub data Merge { first: Size, second: Size, cells: List<Cell> } where first < second
+
+pub spec fn rows_after(rows: [Row], merge: Merge) -> [Row] {
+  rows.with_item_at(merge.first, Row { ..rows[merge.first], cells: merge.cells })
+    .without(merge.second)
+}
+
+// Every case keeps its outcome, and a case that had none still has none.
+pub spec fn is_safe(table: Table, merge: Merge) -> Bool {
+  merge.second < table.rows.size and every case: List<Int> {
+    if is_case(table.columns, case) {
+      outcome(rows_after(table.rows, merge), case) == outcome(table.rows, case)
+    }
+  }
+}
+
+pub fn apply(table: Table, merge: Merge) -> Table {
+  require merge.second < table.rows.size
+  claim result.columns == table.columns and result.rows == rows_after(table.rows, merge)
+
+  var merged = copy table
+  merged.rows[merge.first].cells = merge.cells
+  _ = merged.rows.remove(merge.second)
+  merged
+}
+
+// Returns whichever end lets more in, as it was written.
+fn outer_end(a: End?, b: End?, is_low: Bool) -> End? {
+  (one, other) = (try a, try b)
+  if one.value == other.value {
+    return if one.is_included { one } else { other }
+  }
+
+  if (one.value < other.value) == is_low { one } else { other }
+}
+
+// Returns the narrowest cell that accepts all that either of these does.
+fn spanning_cell(a: Cell, b: Cell) -> Cell {
+  match (a, b) {
+    (:anything, _) | (_, :anything) => :anything
+    (:one_of(these), :one_of(those)) => :one_of(Set.of(these + those).keys().sorted())
+    (:range(one), :range(other)) => {
+      low = outer_end(one.low, other.low, true)
+      high = outer_end(one.high, other.high, false)
+      if low is none and high is none { :anything } else { :range(Range { low, high }) }
+    }
+    else => panic("a column's cells are of its kind")
+  }
+}
+
+fn is_covered(region: Region, covers: [Region]) -> Bool { find_uncovered(region, covers) is none }
+
+// Returns one row's cells for exactly the cases of two rows, if there are such cells.
+fn joined_cells(table: Table, regions: [Region], first: Size, second: Size) -> List<Cell>? {
+  claim if result is some(cells) {
+    every case: List<Int> {
+      if is_case(table.columns, case) {
+        matches(cells, case) == (holds(regions[first], case) or holds(regions[second], case))
+      }
+    }
+  }
+
+  (a, b) = (regions[first], regions[second])
+  cells = List.filled_by(table.columns.size, at => {
+    spanning_cell(table.rows[first].cells[at], table.rows[second].cells[at])
+  })
+
+  joined = region_of(table.columns, cells)
+  if is_covered(joined, [a, b]) and is_covered(a, [joined]) and is_covered(b, [joined]) {
+    cells
+  } else {
+    none
+  }
+}
+
+// A quick test that rules out most pairs. Two rows can only make one if one is inside the other, or
+// they differ in a single column.
+fn may_join(a: Region, b: Region) -> Bool {
+  a.count_sides_outside(b) * b.count_sides_outside(a) <= 1
+}
+
+// A merge moves the second row's cases up, past the rows in between. This returns whether it would
+// take a case from one of those that has another outcome.
+fn would_overtake(table: Table, regions: [Region], first: Size, second: Size) -> Bool {
+  claim if not result {
+    every between in first + 1..second {
+      every case: List<Int> {
+        if table.rows[between].outcome != table.rows[second].outcome
+            and holds(regions[between], case)
+            and holds(regions[second], case) {
+          is_in_any(regions[..between], case)
+        }
+      }
+    }
+  }
+
+  for between in first + 1..second {
+    if table.rows[between].outcome == table.rows[second].outcome { continue }
+    shared = regions[between].shared_with(regions[second]) else continue
+    if not is_covered(shared, regions[..between]) { return true }
+  }
+
+  false
+}
+
+fn find_merge(table: Table, regions: [Region], first: Size, second: Size) -> Merge? {
+  require first < second < table.rows.size
+  proved require are_regions_of(regions, table)
+  claim if result is some(merge) { is_safe(table, merge) }
+
+  if table.rows[first].outcome != table.rows[second].outcome { return none }
+  if not may_join(regions[first], regions[second]) { return none }
+  cells = try joined_cells(table, regions, first, second)
+  if would_overtake(table, regions, first, second) { return none }
+  merge = Merge { first, second, cells }
+  prove every case: List<Int> {
+    if is_case(table.columns, case) {
+      outcome(rows_after(table.rows, merge), case) == outcome(table.rows, case)
+    }
+  } by {
+    keeps_outcome(table.rows, merge, case)
+  }
+
+  merge
+}
+
+proof fn keeps_outcome(rows: [Row], merge: Merge, case: [Int]) {
+  require merge.second < rows.size
+  require rows[merge.first].outcome == rows[merge.second].outcome
+  require matches(merge.cells, case)
+    == (matches(rows[merge.first].cells, case) or matches(rows[merge.second].cells, case))
+  require if deciding_row(rows, case) is some(row)
+      and merge.first < row < merge.second
+      and matches(rows[merge.second].cells, case) {
+    rows[row].outcome == rows[merge.second].outcome
+  }
+
+  claim outcome(rows_after(rows, merge), case) == outcome(rows, case)
+}
+
+// Hidden rows are left out, since they're already reported and can simply be deleted.
+pub fn find_merges(table: Table, reach: [Reach]) -> List<Merge> {
+  claim every merge in result { is_safe(table, merge) }
+
+  regions = row_regions(table)
+  var merges = List<Merge>()
+  for first in 0..table.rows.size {
+    if reach[first] is :hidden(_) { continue }
+    for second in first + 1..table.rows.size {
+      if reach[second] is :hidden(_) { continue }
+      if find_merge(table, regions, first, second) is some(merge) { merges.push(merge) }
+    }
+  }
+
+  merges
+}

@@ -1,0 +1,60 @@
+import ./helpers { Model, Rule, all_cases, refunds }
+import ./reach { find_reach }
+
+fn offers(table: Table) -> List<Merge> { find_merges(table, find_reach(table)) }
+
+fn merged(lines: [Str]) -> Table? {
+  table = refunds(lines)
+  apply(table, try offers(table).first())
+}
+
+test "ranges that meet are joined, with their outer ends as written" {
+  expect merged(["> 2 and < 30 | * | * | a", "30..60 | * | * | a"])
+    == refunds(["> 2 and <= 60 | * | * | a"])
+  expect merged(["> 30 | * | late | a", "<= 30 | * | late | a"]) == refunds(["* | * | late | a"])
+}
+
+test "choices are joined" {
+  expect merged(["5 | * | late | a", "5 | * | damaged | a"])
+    == refunds(["5 | * | damaged, late | a"])
+}
+
+test "a row is joined with a later one that contains it" {
+  expect merged(["5 | 5 | late | a", "< 9 | * | * | a"]) == refunds(["< 9 | * | * | a"])
+}
+
+test "a merge that would give an outcome to a new case isn't offered" {
+  expect merged(["< 30 | * | * | a", "> 30 | * | * | a"]) is none
+  expect merged(["* | <= 30 | * | a", "* | >= 31 | * | a"]) is none
+  expect merged(["< 30 | * | late | a", ">= 30 | * | damaged | a"]) is none
+}
+
+test "rows with different outcomes aren't merged" {
+  expect merged(["< 30 | * | * | a", ">= 30 | * | * | b"]) is none
+}
+
+test "a merge may pass a row in between only if it takes no case from it" {
+  expect merged(["< 30 | * | * | a", "40 | * | late | b", ">= 30 | * | * | a"]) is none
+  expect merged(["< 30 | * | * | a", "20 | * | late | b", ">= 30 | * | * | a"]) is not none
+
+  // The first row has already taken all that the last two share.
+  expect merged(["9 | * | late | c", "< 9 | * | * | a", "9 | * | late | b", ">= 9 | * | * | a"])
+    is not none
+}
+
+test "no merge that's offered changes what the model gives any case" (drawn: List<Rule>) {
+  model = Model(drawn)
+  for merge in offers(model.table) {
+    after = apply(model.table, merge)
+    expect after.rows.size == model.rules.size - 1
+    for case in all_cases() {
+      expect outcome(after.rows, case)
+        == model.first_fit(case).map(row => "{model.rules[row].verdict}")
+    }
+  }
+}
+
+test "neighbors that differ in their choices alone can be merged" (rule: Rule) {
+  model = Model([Rule { ..rule, color: :red }, Rule { ..rule, color: :blue }])
+  expect offers(model.table).size == model.rules.size / 2
+}
