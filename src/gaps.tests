@@ -1,11 +1,9 @@
 import ./helpers { Model, Rule, all_cases, refunds }
-import ./notation { cell_text }
+import ./notation { cell_texts }
 
 fn gaps_in(lines: [Str]) -> List<Text> {
   table = refunds(lines)
-  find_gaps(table, 100).listed.map(gap => {
-    List.filled_by(3, at => cell_text(table.columns[at], gap.cells[at])).join(" | ")
-  })
+  find_gaps(table, 100).listed.map(gap => cell_texts(table.columns, gap.cells).join(" | "))
 }
 
 test "an end that both rows leave out is a gap" {

@@ -12,7 +12,7 @@ pub data Problem { message: Text }
 pub fn problem(take message: Text) -> Problem { Problem { message } }
 
 // Reads the name of a column or a choice, or an outcome. `what` is for the message.
-pub fn read_name(text: Str, what: Str) -> Text {
+fn read_name(text: Str, what: Str) -> Text {
   name = unicode.trim(text)
   if name.is_empty() { fail problem("{what} can't be blank") }
   if name.chars.any(char => char.is_unsafe_to_print()) {
@@ -23,6 +23,17 @@ pub fn read_name(text: Str, what: Str) -> Text {
 }
 
 pub fn is_same_name(a: Str, b: Str) -> Bool { a == b or unicode.name_key(a) == unicode.name_key(b) }
+
+pub fn read_outcome(text: Str) -> Text { read_name(text, "the outcome") }
+
+pub fn read_column_name(text: Str, others: [Column]) -> Text {
+  name = read_name(text, "the name")
+  if others.any(other => is_same_name(other.name, name)) {
+    fail problem("another column is called {name}")
+  }
+
+  name
+}
 
 fn is_digits(text: Str) -> Bool {
   not text.is_empty() and text.bytes.all(byte => byte.is_digit())
@@ -138,6 +149,10 @@ pub fn cell_text(column: Column, cell: Cell) -> Text {
     (:one_of(chosen), :choice(names)) => chosen.map(at => names[at]).join(", ")
     else => panic("a cell is of its column's kind")
   }
+}
+
+pub fn cell_texts(columns: [Column], cells: [Cell]) -> List<Text> {
+  List.filled_by(columns.size, at => cell_text(columns[at], cells[at]))
 }
 
 // Reads one value of a case.
