@@ -1,0 +1,88 @@
+// A table together with all that was found in it. Only this module can make one, so the findings
+// can't be about any other table than the one beside them.
+import ./conflicts { Conflict, disagree_on, find_conflicts }
+import ./gaps { Gap, find_gaps, is_undecided }
+import ./merges { Merge, find_merges }
+import ./reach { Reach, find_reach }
+import ./rules { Table, matches }
+
+// The most gaps that are listed at once. The next ones appear as these are filled.
+pub const max_listed_gaps = 100
+
+pub type Finding =
+  | conflict(Conflict)
+  | hidden(row: Size, example: List<Int>)
+  | gap(Gap)
+  | more_gaps
+  | merge(Merge)
+
+pub type Review {
+  pub readonly table: Table,
+  pub readonly conflicts: List<Conflict>,
+  pub readonly reach: List<Reach>,
+  pub readonly gaps: List<Gap>,
+  pub readonly has_more_gaps: Bool,
+  pub readonly merges: List<Merge>,
+}
+  // Each conflict's example matches both rows, and no conflict is missed.
+  claim every conflict in @conflicts {
+    disagree_on(@table, conflict.first, conflict.second, conflict.example)
+  }
+  claim every first: Int, second: Int, case: List<Int> {
+    if disagree_on(@table, first, second, case) { conflicts.is_listed(@conflicts, first, second) }
+  }
+
+  // Each row either decides its example, or decides no case at all.
+  claim @reach.size == @table.rows.size
+  claim every row in 0..@reach.size { reach.is_true_of(@reach[row], @table, row) }
+
+  // Each gap matches no row, and no gap is missed unless the list is full.
+  claim every gap in @gaps { gaps.is_real(gap, @table) }
+  claim if @has_more_gaps {
+    @gaps.size == max_listed_gaps
+  } else {
+    every case: List<Int> {
+      if is_undecided(@table, case) { gaps.is_listed(@gaps, case) }
+    }
+  }
+
+  // No merge changes an outcome.
+  claim every merge in @merges { merges.is_safe(@table, merge) }
+
+pub fn Review.new(take table: Table) -> Review {
+  claim result.table == old table
+
+  row_reach = find_reach(table)
+  found = find_gaps(table, max_listed_gaps)
+  Review {
+    conflicts: find_conflicts(table),
+    merges: find_merges(table, row_reach),
+    reach: row_reach,
+    gaps: found.listed,
+    has_more_gaps: found.has_more,
+    table,
+  }
+}
+
+// Returns all of the findings, in the order in which they're shown.
+pub fn Review.findings(self) -> List<Finding> {
+  var findings = @conflicts.map(conflict => Finding.conflict(conflict))
+  for row, found in @reach {
+    if found is :hidden(example) { findings.push(:hidden(row, example)) }
+  }
+
+  for gap in @gaps { findings.push(:gap(gap)) }
+  if @has_more_gaps { findings.push(:more_gaps) }
+  for merge in @merges { findings.push(:merge(merge)) }
+  findings
+}
+
+// Returns the rows that a finding is about.
+pub fn Finding.rows(self) -> List<Size> {
+  match self {
+    :conflict(conflict) => [conflict.first, conflict.second]
+    :hidden(row, _) => [row]
+    :gap(_) | :more_gaps => []
+    :merge(merge) => [merge.first, merge.second]
+  }
+}

@@ -1,0 +1,79 @@
+// Puts cases and findings into words, for the screen and for an export. People count rows from 1.
+import ./notation { cell_text, value_text }
+import ./review { Finding, Review }
+import ./rules { Cell, Column, Table, deciding_row }
+
+pub fn case_text(columns: [Column], case: [Int]) -> Text {
+  if columns.is_empty() { return "any case" }
+  List
+    .filled_by(columns.size, at => "{columns[at].name} = {value_text(columns[at], case[at])}")
+    .join(", ")
+}
+
+// Describes the cases that these cells match, as in "Days > 30; Reason: late, unwanted".
+pub fn conditions_text(columns: [Column], cells: [Cell]) -> Text {
+  var conditions = List<Text>()
+  for at, column in columns {
+    match cells[at] {
+      :anything => {}
+      :range(_) => conditions.push("{column.name} {cell_text(column, cells[at])}")
+      :one_of(_) => conditions.push("{column.name}: {cell_text(column, cells[at])}")
+    }
+  }
+
+  if conditions.is_empty() { "any case" } else { conditions.join("; ") }
+}
+
+pub fn decision_text(table: Table, case: [Int]) -> Text {
+  row = deciding_row(table.rows, case) else return "No row matches it, so it has no outcome."
+  "Row {row + 1} matches it first, so it gets \"{table.rows[row].outcome}\"."
+}
+
+pub fn kind_name(finding: Finding) -> Str {
+  match finding {
+    :conflict(_) => "Conflict"
+    :hidden(_, _) => "Hidden"
+    :gap(_) | :more_gaps => "Gap"
+    :merge(_) => "Merge"
+  }
+}
+
+pub fn headline(table: Table, finding: Finding) -> Text {
+  match finding {
+    :conflict(conflict) => {
+      (first, second) = (table.rows[conflict.first].outcome, table.rows[conflict.second].outcome)
+      "Row {conflict.first + 1} says \"{first}\" where row {conflict.second + 1} says \"{second}\"."
+    }
+    :hidden(row, _) => "Row {row + 1} never applies, since earlier rows take all its cases."
+    :gap(gap) => "No row covers {conditions_text(table.columns, gap.cells)}."
+    :more_gaps => "There are more gaps, which will be listed as these are filled."
+    :merge(merge) => "Rows {merge.first + 1} and {merge.second + 1} can be one row."
+  }
+}
+
+fn example_lines(table: Table, case: [Int]) -> List<Text> {
+  ["Example: {case_text(table.columns, case)}.", decision_text(table, case)]
+}
+
+// Returns the sentences that back a finding up.
+pub fn evidence(table: Table, finding: Finding) -> List<Text> {
+  match finding {
+    :conflict(conflict) => example_lines(table, conflict.example)
+    :hidden(_, example) => example_lines(table, example)
+    :gap(gap) => example_lines(table, gap.example)
+    :more_gaps => []
+    :merge(merge) => [
+      "The new row covers {conditions_text(table.columns, merge.cells)}.",
+      "No case's outcome would change.",
+    ]
+  }
+}
+
+// Counts the findings, as in "2 conflicts, 0 hidden rows, 1 gap".
+pub fn summary(checked: Review) -> Text {
+  hidden = checked.reach.count(found => found is :hidden(_))
+  conflicts = checked.conflicts.size.with_noun("conflict", "conflicts")
+  gaps = checked.gaps.size.with_noun("gap", "gaps")
+  over = if checked.has_more_gaps { "over " } else { "" }
+  "{conflicts}, {hidden.with_noun("hidden row", "hidden rows")}, {over}{gaps}"
+}
