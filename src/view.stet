@@ -1,10 +1,52 @@
-// What the screen shows, and what each key does.
+// What the screen shows, and what each key does. This runs again after every key, so it changes the
+// state only inside a handler.
 import extra/term_ui as ui
+import extra/tui { Color, Run, Style }
 import ./app { App }
+import ./grid
+import ./review { Finding }
+import ./wording
 
-// This runs again after every key, so it changes the state only inside a handler.
-pub fn show(edit app: App) {
-  ui.panel("Rules", height: :fill, () => ui.label(app.table.rows.size.with_noun("row", "rows")))
+fn finding_color(finding: Finding) -> Color {
+  match finding {
+    :conflict(_) | :hidden(_, _) => :red
+    :gap(_) | :more_gaps => :yellow
+    :merge(_) => :green
+  }
+}
+
+// Only the selected finding takes more than a line, if it needs to.
+fn draw_finding(app: App, at: Size) {
+  finding = app.sheet.findings[at]
+  style = Style { color: finding_color(finding), bold: true }
+  runs: List<Run> = [
+    Run { text: wording.kind_name(finding).pad_end(10), style },
+    Run { text: wording.headline(app.table(), finding) },
+  ]
+  ui.styled_text(runs, wraps: at == app.cursor.finding)
+}
+
+fn findings_panel(edit app: App) {
+  ui.panel("Findings: {wording.summary(app.sheet.review)}", height: :percent(42), () => {
+    finding = app.selected_finding()
+      else return ui.text("Every case has one outcome, and every row is used.", style: Style {
+        color: :green,
+      })
+
+    evidence = wording.evidence(app.table(), finding)
+    selected = ui.list("findings", app.sheet.findings.size, app.cursor.finding, at => {
+      draw_finding(app, at)
+    })
+
+    app.cursor.finding = selected
+    ui.separator()
+    ui.text(evidence.join("\n"))
+  })
+}
+
+pub fn show(edit app: App, file_name: Str) {
+  ui.panel("Rules: {file_name}", height: :fill, () => grid.show(edit app))
+  findings_panel(edit app)
   if ui.is_pressed(:char('q'), help: "quit") { ui.quit() }
   ui.key_help()
 }
