@@ -6,15 +6,94 @@ import ./sheet { Sheet }
 // `column` is one past the conditions when the cursor is on the outcome.
 pub data Cursor { row: Size = 0, column: Size = 0, finding: Size = 0 }
 
+// A table to go back or forward to, and a name for the change in between.
+type Version { table: Frozen<Table>, cursor: Cursor, change: Text }
+
 // The screen copies this for each key, so whatever is large is shared.
-pub type App { pub readonly sheet: Frozen<Sheet>, pub cursor: Cursor = Cursor {} }
+pub type App {
+  pub readonly sheet: Frozen<Sheet>,
+  pub cursor: Cursor = Cursor {},
+  pub notice: Text = "",  // what the last key did
+  past: List<Version> = [],
+  future: List<Version> = [],
+}
 
 pub fn App.new(take table: Table) -> App { App { sheet: Frozen.of(Sheet(table)) } }
 
 pub fn App.table(self) -> read Table { @sheet.review.table }
 
+pub fn App.has_rows(self) -> Bool { not @table().rows.is_empty() }
+
 pub fn App.selected_finding(self) -> read Finding? { @sheet.findings.get(@cursor.finding) }
 
 pub fn App.step_column(edit self, step: Int) {
   @cursor.column = (@cursor.column + step).clamp(0, @table().columns.size)
+}
+
+fn last_index(count: Size) -> Size { max(count - 1, 0) }
+
+// Every change of the table comes through here, and is checked afresh.
+fn App.show_table(edit self, take table: Table, cursor: Cursor) {
+  @sheet = Frozen.of(Sheet(table))
+  @cursor = Cursor {
+    row: min(cursor.row, last_index(@table().rows.size)),
+    column: min(cursor.column, @table().columns.size),
+    finding: min(cursor.finding, last_index(@sheet.findings.size)),
+  }
+}
+
+fn App.version(self, change: Str) -> Version {
+  Version { table: Frozen.of(@table()), cursor: @cursor, change }
+}
+
+// Makes a change that can be undone. `change` says what it was, as in "Deleted row 2".
+fn App.change(edit self, take table: Table, cursor: Cursor, change: Str) {
+  if table == @table() {
+    @cursor = cursor
+    return
+  }
+
+  @past.push(@version(change))
+  @future.clear()
+  @show_table(table, cursor)
+  @notice = "{change}."
+}
+
+pub fn App.undo(edit self) {
+  earlier = @past.pop() else {
+    @notice = "There's nothing to undo."
+    return
+  }
+
+  @future.push(@version(earlier.change))
+  @show_table(earlier.table.value, earlier.cursor)
+  @notice = "Undone: {earlier.change}."
+}
+
+pub fn App.redo(edit self) {
+  later = @future.pop() else {
+    @notice = "There's nothing to redo."
+    return
+  }
+
+  @past.push(@version(later.change))
+  @show_table(later.table.value, later.cursor)
+  @notice = "Redone: {later.change}."
+}
+
+pub fn App.delete_row(edit self) {
+  require @has_rows()
+
+  var table = copy @table()
+  _ = table.rows.remove(@cursor.row)
+  @change(table, @cursor, "Deleted row {@cursor.row + 1}")
+}
+
+// Swaps the cursor's row with the one above it or below it, if there is one.
+pub fn App.move_row(edit self, step: Int) {
+  (from, to) = (@cursor.row, @cursor.row + step)
+  if not 0 <= to < @table().rows.size { return }
+  var table = copy @table()
+  table.rows.swap(from, to)
+  @change(table, Cursor { ..@cursor, row: to }, "Swapped rows {from + 1} and {to + 1}")
 }

@@ -44,9 +44,28 @@ fn findings_panel(edit app: App) {
   })
 }
 
+fn pressed(key: Char, help: Str = "") -> Bool { ui.is_pressed(:char(key), help: help) }
+
+fn rules_panel(edit app: App, file_name: Str) {
+  ui.panel("Rules: {file_name}", height: :fill, () => {
+    grid.show(edit app)
+    if app.has_rows() and pressed('d', help: "delete") { app.delete_row() }
+    if app.has_rows() and pressed('K') { app.move_row(-1) }
+    if app.has_rows() and pressed('J') { app.move_row(1) }
+  })
+}
+
 pub fn show(edit app: App, file_name: Str) {
-  ui.panel("Rules: {file_name}", height: :fill, () => grid.show(edit app))
+  ui.intercept_keys(_ => {
+    app.notice.clear()
+    false
+  })
+
+  rules_panel(edit app, file_name)
   findings_panel(edit app)
-  if ui.is_pressed(:char('q'), help: "quit") { ui.quit() }
+  if pressed('u', help: "undo") { app.undo() }
+  if pressed('r') { app.redo() }
+  if pressed('q', help: "quit") { ui.quit() }
+  ui.label(app.notice)
   ui.key_help()
 }

@@ -38,3 +38,31 @@ test "a screen of any size can be drawn" {
   rows = each(1, 5, 9)
   expect Editor(flawed(), (each(1, 9, 20), rows)).screen.lines().size <= rows
 }
+
+test "deleting a row brings the findings up to date, and so do undo and redo" {
+  var editor = Editor(flawed())
+  editor.press("{down}d")
+  expect editor.shows("Deleted row 2.") and editor.shows("0 conflicts, 1 hidden row, 1 gap")
+  editor.press("u")
+  expect editor.app.table() == flawed() and editor.shows("1 conflict, 1 hidden row")
+  editor.press("r")
+  expect editor.shows("Redone: Deleted row 2.") and editor.shows("0 conflicts")
+  editor.press("r")
+  expect editor.shows("nothing to redo")
+}
+
+test "moving a hidden row up brings it out, and the cursor goes with it" {
+  var editor = Editor(flawed())
+  editor.press("{down}{down}KKK")
+  expect editor.shows("1 ▸5 * late refund") and editor.shows("0 hidden rows")
+  editor.press("JJJ")
+  expect editor.app.table() == flawed()
+}
+
+test "a new change can't be followed by a redo, and every row can be deleted" {
+  var editor = Editor(flawed())
+  editor.press("duddddJKr")
+  expect not editor.app.has_rows() and editor.shows("nothing to redo")
+  editor.press("uuuu")
+  expect editor.app.table() == flawed() and editor.shows("nothing to undo")
+}
