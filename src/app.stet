@@ -1,6 +1,7 @@
 // The state of the editor, and what the user can do to it. This module knows nothing of the screen.
+import ./forms { Form }
 import ./review { Finding }
-import ./rules { Table }
+import ./rules { Cell, Row, Table }
 import ./sheet { Sheet }
 
 // `column` is one past the conditions when the cursor is on the outcome.
@@ -14,6 +15,7 @@ pub type App {
   pub readonly sheet: Frozen<Sheet>,
   pub cursor: Cursor = Cursor {},
   pub notice: Text = "",  // what the last key did
+  pub form: Form? = none,
   past: List<Version> = [],
   future: List<Version> = [],
 }
@@ -96,4 +98,44 @@ pub fn App.move_row(edit self, step: Int) {
   var table = copy @table()
   table.rows.swap(from, to)
   @change(table, Cursor { ..@cursor, row: to }, "Swapped rows {from + 1} and {to + 1}")
+}
+
+// A new row goes below the cursor.
+fn App.next_row(self) -> Size { min(@cursor.row + 1, @table().rows.size) }
+
+pub fn App.start_new_row(edit self) {
+  blank = Row { cells: List.filled(@table().columns.size, Cell.anything), outcome: "" }
+  @form = forms.add_row(@table(), @next_row(), blank)
+}
+
+pub fn App.start_copy_of_row(edit self) {
+  require @has_rows()
+
+  @form = forms.add_row(@table(), @next_row(), @table().rows[@cursor.row])
+}
+
+pub fn App.start_editing_row(edit self) {
+  require @has_rows()
+
+  @form = forms.edit_row(@table(), @cursor.row, @cursor.column)
+}
+
+fn App.apply_form(edit self, form: Form) {
+  var table = copy @table()
+  match form.purpose {
+    :add_row(at) => {
+      table.rows.insert(at, form.row(table.columns))
+      @change(table, Cursor { ..@cursor, row: at }, "Added row {at + 1}")
+    }
+    :edit_row(at) => {
+      table.rows[at] = form.row(table.columns)
+      @change(table, @cursor, "Changed row {at + 1}")
+    }
+  }
+}
+
+// Closes the form if it's accepted, and otherwise leaves it open with the reason.
+pub fn App.submit_form(edit self) {
+  form = @form.take() else panic("a form is open")
+  @apply_form(form) catch refusal { @form = Form { ..form, refusal } }
 }

@@ -8,6 +8,8 @@ pub const up = "\x1b[A"
 pub const down = "\x1b[B"
 pub const right = "\x1b[C"
 pub const left = "\x1b[D"
+pub const escape = "\x1b"
+pub const clear = "\x15"
 
 pub data Editor { app: App, session: ui.Session, screen: Text = "" }
 

@@ -3,6 +3,7 @@
 import extra/term_ui as ui
 import extra/tui { Color, Run, Style }
 import ./app { App }
+import ./form_view
 import ./grid
 import ./review { Finding }
 import ./wording
@@ -49,6 +50,9 @@ fn pressed(key: Char, help: Str = "") -> Bool { ui.is_pressed(:char(key), help: 
 fn rules_panel(edit app: App, file_name: Str) {
   ui.panel("Rules: {file_name}", height: :fill, () => {
     grid.show(edit app)
+    if app.has_rows() and ui.is_pressed(:enter, help: "edit") { app.start_editing_row() }
+    if pressed('a', help: "add") { app.start_new_row() }
+    if app.has_rows() and pressed('y') { app.start_copy_of_row() }
     if app.has_rows() and pressed('d', help: "delete") { app.delete_row() }
     if app.has_rows() and pressed('K') { app.move_row(-1) }
     if app.has_rows() and pressed('J') { app.move_row(1) }
@@ -68,4 +72,5 @@ pub fn show(edit app: App, file_name: Str) {
   if pressed('q', help: "quit") { ui.quit() }
   ui.label(app.notice)
   ui.key_help()
+  form_view.show(edit app)
 }

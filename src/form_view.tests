@@ -1,0 +1,53 @@
+import ./editor { Editor, clear, down, escape, right, up }
+import ./helpers { refunds }
+import ./rules
+
+const one_row = ["<= 30 | * | * | refund"]
+
+test "a row is added field by field, and blanks mean anything" {
+  var editor = Editor(refunds(one_row))
+  editor.press("a>30\r\rd, UN\rdeny\r")
+  expect editor.app.table() == refunds([one_row[0], "> 30 | * | damaged, unwanted | deny"])
+  expect editor.shows("Added row 2.") and editor.shows("No row covers Days >= 31; Reason: late.")
+}
+
+test "Enter edits the cell at the cursor" {
+  var editor = Editor(refunds(one_row))
+  editor.press("{right}\r< 9.99\r")
+  expect editor.app.table() == refunds(["<= 30 | < 9.99 | * | refund"])
+  editor.press("\r{clear}{down}late\r")
+  expect editor.app.table() == refunds(["<= 30 | * | late | refund"])
+}
+
+test "a copy of a row starts with its cells" {
+  var editor = Editor(refunds(one_row))
+  editor.press("y{down}{down}late\r{clear}deny\r")
+  expect editor.app.table() == refunds([one_row[0], "<= 30 | * | late | deny"])
+}
+
+test "a mistake keeps the form open at its field, and the table as it was" {
+  var editor = Editor(refunds(one_row))
+  editor.press("a\r< 1.005\r\rdeny\r")
+  expect editor.shows("Amount: 1.005 has more than 2 decimal places")
+  expect editor.app.table() == refunds(one_row)
+  editor.press("\x7f")
+  expect not editor.shows("more than 2")
+  editor.press("\r\r\r")
+  expect editor.app.table() == refunds([one_row[0], "* | < 1 | * | deny"])
+}
+
+test "Esc drops what was typed, and letters in a form aren't commands" {
+  var editor = Editor(refunds(one_row))
+  editor.press("\r{down}{up}dqu{escape}")
+  expect editor.app.table() == refunds(one_row) and editor.app.form is none
+  expect not editor.session.has_quit()
+}
+
+test "first letters stand for a choice only if they fit just one" {
+  column = rules.Column { name: "Tier", kind: :choice(["gold", "golden", "*star"]) }
+  var editor = Editor(rules.Table { columns: [column] })
+  editor.press("ago\rx\r")
+  expect editor.shows(`"go" isn't one of`)
+  editor.press("ld\r\ra*\ry\r")
+  expect editor.app.table().rows.map(row => row.cells[0]) == [:one_of([0]), :anything]
+}
