@@ -13,8 +13,10 @@ type Version { table: Frozen<Table>, cursor: Cursor, change: Text }
 // The screen copies this for each key, so whatever is large is shared.
 pub type App {
   pub readonly sheet: Frozen<Sheet>,
+  pub readonly revision: Size = 0,  // counts the changes of the table
   pub cursor: Cursor = Cursor {},
-  pub notice: Text = "",  // what the last key did
+  pub notice: Text = "",   // what the last key did
+  pub warning: Text = "",  // stays until the table is saved
   pub form: Form? = none,
   past: List<Version> = [],
   future: List<Version> = [],
@@ -37,6 +39,7 @@ fn last_index(count: Size) -> Size { max(count - 1, 0) }
 // Every change of the table comes through here, and is checked afresh.
 fn App.show_table(edit self, take table: Table, cursor: Cursor) {
   @sheet = Frozen.of(Sheet(table))
+  @revision += 1
   @cursor = Cursor {
     row: min(cursor.row, last_index(@table().rows.size)),
     column: min(cursor.column, @table().columns.size),

@@ -1,6 +1,7 @@
 // ruletable FILE
 //
-// Opens the table in FILE, or starts one, and edits it on the terminal until the user quits.
+// Opens the table in FILE, or starts one, and edits it on the terminal until the user quits. Each
+// change is saved as it's made.
 import cli
 import io
 import screen_io { ScreenIo }
@@ -8,7 +9,7 @@ import system
 import terminal
 import extra/term_ui as ui
 import ./app { App }
-import ./rules { Table }
+import ./files { Failure, Store }
 import ./table_file
 import ./view
 
@@ -20,25 +21,31 @@ Options is cli.Cli { file as "FILE" }
 // How long the program has to finish after a signal such as SIGTERM.
 const time_to_stop = 5s
 
-type Failure { message: Text }
+// `revision` is that of the last table that the store was given.
+type State { app: App, store: Store, revision: Size = 0 }
 
-fn load(path: Path) -> Table {
-  bytes = io.read(path) catch e {
-    if e.reason is :missing { return Table {} }
-    fail Failure { message: "can't read the table: {e}" }
+fn save_changes(edit state: State, path: Path) {
+  if state.revision != state.app.revision {
+    state.revision = state.app.revision
+    state.store.save(path, state.app.table())
   }
 
-  table_file.decode(bytes) catch e {
-    fail Failure { message: "that file doesn't hold a valid table: {e.message}" }
+  if state.store.state != :saved and ui.is_pressed(:char('S')) {
+    state.store.save_again(path, state.app.table())
   }
+
+  state.app.warning = state.store.warning()
 }
 
 fn run(options: Options) -> ui.Ending {
-  var app = App(load(options.file.path()))
+  path = options.file.path()
   file_name: Text = options.file.text()
+  (table, store) = files.open(path)
+  var state = State { app: App(table), store }
   (ending, received) = terminal.full_screen(time_to_stop, screen => with ScreenIo = screen.io() {
-    ui.run(edit app, (edit draft, edit provider) => with ui.View = edit provider {
-      view.show(edit draft, file_name)
+    ui.run(edit state, (edit draft, edit provider) => with ui.View = edit provider {
+      view.show(edit draft.app, file_name)
+      save_changes(edit draft, path)
     })
   }) catch e {
     fail Failure { message: "can't use the terminal: {e}" }
@@ -46,6 +53,13 @@ fn run(options: Options) -> ui.Ending {
 
   // If a signal stopped the program, it exits by that signal once main has returned.
   if received is some(signal) { Signals.exit_with_signal(signal) }
+
+  if state.store.state != :saved { as_cleanup(() => state.store.save(path, state.app.table())) }
+  if state.store.state != :saved {
+    Console.print(table_file.encode(state.app.table()))
+    fail Failure { message: "the table couldn't be saved, so it's printed above" }
+  }
+
   ending
 }
 

@@ -2,6 +2,7 @@
 import sockets { FakeSignals }
 import system { FakeDisk, FakeEnv, FakeLog, FakeStdin, FakeStdout }
 import unix { FakeTerminal }
+import ./helpers { refunds }
 
 with Env = FakeEnv { vars: Map(), arguments: ["rules.json"] },
   Fs, Disk = FakeDisk.new(),
@@ -42,4 +43,28 @@ test "a file that isn't a table is refused, and left alone" {
   Stdin.after(1s, "q")
   expect main() == 1 and Fs.files["rules.json"] == "shopping list"
   expect Log.lines.any(line => line.contains("doesn't hold a valid table"))
+}
+
+test "looking at a table doesn't write its file" {
+  run_as_written()
+  Stdin.after(1s, "q")
+  expect main() == 0 and not Fs.files.has("rules.json")
+}
+
+test "an edit is saved, even if the key that quits comes with it" {
+  run_as_written()
+  Fs.files["rules.json"] =
+    table_file.encode(refunds(["1 | * | * | a", "2 | * | * | b"])).into_bytes()
+  Stdin.after(1s, "d{each("q", "\x03")}")
+  _ = main()
+  expect table_file.decode(Fs.files["rules.json"]) == refunds(["2 | * | * | b"])
+}
+
+test "a table that can't be saved is printed at the end" {
+  run_as_written()
+  Fs.free_bytes = 0
+  Stdin.after(1s, "arefund\r")
+  Stdin.after(2s, "q")
+  expect main() == 1
+  expect Stdout.out.contains("Not saved") and Stdout.out.contains(`"outcome":"refund"`)
 }

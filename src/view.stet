@@ -70,6 +70,10 @@ pub fn show(edit app: App, file_name: Str) {
   if pressed('u', help: "undo") { app.undo() }
   if pressed('r') { app.redo() }
   if pressed('q', help: "quit") { ui.quit() }
+  if not app.warning.is_empty() {
+    ui.text(app.warning, style: Style { color: :red, bold: true })
+  }
+
   ui.label(app.notice)
   ui.key_help()
   form_view.show(edit app)

@@ -1,0 +1,63 @@
+// Reads and writes the user's files.
+import file_changes { Snapshot }
+import io
+import ./rules { Table }
+import ./table_file
+
+pub data Failure { message: Text }
+
+pub type SaveState = saved | changed_elsewhere | failed(Text)
+
+// What this run last read from the table's file or wrote there, and how its latest save went.
+pub type Store { known: Frozen<Snapshot>, pub readonly state: SaveState = :saved }
+
+// A missing file is an empty table, and is created at the first change.
+pub fn open(path: Path) -> (Table, Store) {
+  known = file_changes.snapshot(path) catch e {
+    fail Failure { message: "can't read the table: {e}" }
+  }
+
+  table = match known.bytes {
+    some(bytes) => table_file.decode(bytes) catch e {
+      fail Failure { message: "that file doesn't hold a valid table: {e.message}" }
+    }
+    none => Table {}
+  }
+
+  (table, Store { known: Frozen.of(known) })
+}
+
+fn state_after(error: io.Error) -> SaveState {
+  if error.reason is :changed { :changed_elsewhere } else { :failed("{error}") }
+}
+
+// Replaces the file in one step, unless someone else has changed it.
+pub fn Store.save(edit self, path: Path, table: Table) {
+  bytes = table_file.encode(table).into_bytes()
+  @known.replace_if_unchanged(path, bytes) catch e {
+    @state = state_after(e)
+    return
+  }
+
+  (@known, @state) = (Frozen.of(Snapshot { bytes }), :saved)
+}
+
+// Tries again at the user's request. It overwrites another's change only if they were told of one.
+pub fn Store.save_again(edit self, path: Path, table: Table) {
+  if @state == :changed_elsewhere {
+    @known = Frozen.of(file_changes.snapshot(path) catch e {
+      @state = state_after(e)
+      return
+    })
+  }
+
+  @save(path, table)
+}
+
+pub fn Store.warning(self) -> Text {
+  match @state {
+    :saved => ""
+    :changed_elsewhere => "Not saved: another program changed the file. Press S to overwrite it."
+    :failed(reason) => "Not saved: {reason}. Press S to try again."
+  }
+}

@@ -1,0 +1,65 @@
+// These tests run the real main on a simulated machine, where programs share a disk that can fail.
+import extra/tui
+import server/scenarios {
+  HostProcess, becomes_true, power_loss, read_file, start_command, wait, write_file,
+}
+import ./helpers { refunds }
+import ./main
+import ./table_file
+
+const three_rows = ["1 | * | * | a", "2 | * | * | b", "3 | * | * | c"]
+
+fn saved(rows: [Str]) -> Text { table_file.encode(refunds(rows)) }
+
+fn screen(editor: HostProcess) -> Text {
+  var pane = tui.Pane.new(80, 24, 0)
+  _ = pane.push(editor.terminal_output().bytes)
+  pane.frame(0).text()
+}
+
+fn press(editor: HostProcess, keys: Str, expected: Str) {
+  editor.type_text(keys)
+  expect becomes_true(5s, () => screen(editor).contains(expected))
+}
+
+fn open_editor() -> HostProcess {
+  editor = start_command("rules.json", has_terminal: true)
+  press(editor, "", "Findings")
+  editor
+}
+
+test "an edit that's on the screen survives a power cut" with scenarios {
+  scenarios.run(main.main, autostart: false, () => {
+    write_file("rules.json", saved(three_rows))
+    press(open_editor(), "d", "Deleted row 1")
+    power_loss()
+    expect read_file("rules.json") == saved(three_rows[1..])
+  })
+}
+
+test "of two editors on one file, the second overwrites only when asked to" with scenarios {
+  scenarios.run(main.main, autostart: false, () => {
+    write_file("rules.json", saved(three_rows))
+    (first, second) = (open_editor(), open_editor())
+    press(first, "d", "Deleted row 1")
+    press(second, "dd", "another program changed the file")
+    expect read_file("rules.json") == saved(three_rows[1..])
+
+    second.type_text("Sq")
+    expect second.wait_for_exit(5s) == 0 and read_file("rules.json") == saved(three_rows[2..])
+  })
+}
+
+test "if two editors save at once, one wins and the other is told" with scenarios {
+  scenarios.run(main.main, autostart: false, () => {
+    write_file("rules.json", saved(three_rows))
+    (first, second) = (open_editor(), open_editor())
+    first.type_text("d")
+    second.type_text("J")
+    wait(5s)
+    has_first_won = screen(second).contains("Not saved")
+    expect screen(first).contains("Not saved") != has_first_won
+    swapped = [three_rows[1], three_rows[0], three_rows[2]]
+    expect read_file("rules.json") == saved(if has_first_won { three_rows[1..] } else { swapped })
+  })
+}
