@@ -1,5 +1,6 @@
 // The state of the editor, and what the user can do to it. This module knows nothing of the screen.
-import ./forms { Form }
+import ./columns
+import ./forms { ColumnKind, Form, Refusal }
 import ./review { Finding }
 import ./rules { Cell, Row, Table }
 import ./sheet { Sheet }
@@ -123,6 +124,27 @@ pub fn App.start_editing_row(edit self) {
   @form = forms.edit_row(@table(), @cursor.row, @cursor.column)
 }
 
+pub fn App.is_on_condition(self) -> Bool { @cursor.column < @table().columns.size }
+
+// A new column goes after the cursor's, and always before the outcome.
+pub fn App.start_new_column(edit self, kind: ColumnKind) {
+  @form = forms.add_column(min(@cursor.column + 1, @table().columns.size), kind)
+}
+
+pub fn App.start_editing_column(edit self) {
+  require @is_on_condition()
+
+  @form = forms.edit_column(@table(), @cursor.column)
+}
+
+pub fn App.delete_column(edit self) {
+  require @is_on_condition()
+
+  var table = copy @table()
+  columns.remove(edit table, @cursor.column)
+  @change(table, @cursor, "Deleted the column {@table().columns[@cursor.column].name}")
+}
+
 fn App.apply_form(edit self, form: Form) {
   var table = copy @table()
   match form.purpose {
@@ -133,6 +155,19 @@ fn App.apply_form(edit self, form: Form) {
     :edit_row(at) => {
       table.rows[at] = form.row(table.columns)
       @change(table, @cursor, "Changed row {at + 1}")
+    }
+    :add_column(at, kind) => {
+      column = form.column(kind, table.columns)
+      columns.add(edit table, at, column)
+      @change(table, Cursor { ..@cursor, column: at }, "Added the column {column.name}")
+    }
+    :edit_column(at, kind) => {
+      column = form.column(kind, table.columns[..at] + table.columns[at + 1..])
+      changed = columns.redefined(table, at, column) catch e {
+        fail Refusal { field: none, message: e.message }
+      }
+
+      @change(changed, @cursor, "Changed the column {column.name}")
     }
   }
 }

@@ -42,7 +42,8 @@ fn draw_guidance(form: Form, field: Size) {
   ui.separator()
   ui.text(form.fields[field].hint, style: ui.theme().muted)
   if form.refusal is some(refusal) {
-    ui.text("{form.fields[refusal.field].label}: {refusal.message}", style: ui.theme().error)
+    subject: Text = if refusal.field is some(at) { form.fields[at].label } else { "Refused" }
+    ui.text("{subject}: {refusal.message}", style: ui.theme().error)
   }
 
   ui.separator()
@@ -64,6 +65,6 @@ pub fn show(edit app: App) {
   } else if entered is some(field) {
     if not form.is_accepted_at(field) { return ui.focus(input_name(field + 1)) }
     app.submit_form()
-    if app.form?.refusal is some(refusal) { ui.focus(input_name(refusal.field)) }
+    if app.form?.refusal?.field is some(at) { ui.focus(input_name(at)) }
   }
 }

@@ -2,15 +2,21 @@
 // whole form has been accepted.
 import unicode
 import ./notation { Problem }
-import ./rules { Cell, Column, Row, Table }
+import ./rules { Cell, Column, Places, Range, Row, Table }
 import ./sheet { outcome_title }
 
 pub data Field { label: Text, text: Text = "", placeholder: Text = "", hint: Text }
 
-pub type Purpose = add_row(at: Size) | edit_row(at: Size)
+pub type ColumnKind = number | choice
 
-// Why a form wasn't accepted, and which field has to change.
-pub data Refusal { field: Size, message: Text }
+pub type Purpose =
+  | add_row(at: Size)
+  | edit_row(at: Size)
+  | add_column(at: Size, kind: ColumnKind)
+  | edit_column(at: Size, kind: ColumnKind)
+
+// Why a form wasn't accepted, and which field has to change, if it's down to one.
+pub data Refusal { field: Size?, message: Text }
 
 pub data Form {
   purpose: Purpose,
@@ -20,6 +26,7 @@ pub data Form {
   refusal: Refusal? = none,
 }
 
+const anything_placeholder = "* (anything)"
 const range_examples = "Write 5, 5..9 (both ends included), < 5, >= 5, or > 5 and <= 9."
 
 // Reads one field's text, and blames that field for any problem.
@@ -49,7 +56,7 @@ fn cell_field(column: Column, cell: Cell) -> Field {
   Field {
     label: column.name,
     text: if cell == :anything { "" } else { notation.cell_text(column, cell) },
-    placeholder: "{notation.anything_mark} (anything)",
+    placeholder: anything_placeholder,
     hint: "Takes {notation.kind_text(column)}.\n{how}",
   }
 }
@@ -85,7 +92,78 @@ pub fn Form.row(self, columns: [Column]) -> Row {
   Row { cells, outcome: @read(columns.size, text => notation.read_outcome(text)) }
 }
 
+fn name_field(name: Str) -> Field {
+  Field { label: "Name", text: name, hint: "What the condition is about, such as Days or Reason." }
+}
+
+fn number_fields(name: Str, places: Str, allowed: Str) -> List<Field> {
+  [
+    name_field(name),
+    Field {
+      label: "Decimal places",
+      text: places,
+      placeholder: "0",
+      hint: "0 for whole numbers, or 2 for money. Gaps are looked for this finely.",
+    },
+    Field {
+      label: "Possible values",
+      text: allowed,
+      placeholder: anything_placeholder,
+      hint: "Values outside this range can't occur, so they leave no gap.\n{range_examples}",
+    },
+  ]
+}
+
+fn choice_fields(name: Str, choices: Str) -> List<Field> {
+  hint = "List every choice, with commas between. To rename one, change it in its place."
+  [name_field(name), Field { label: "Choices", text: choices, hint }]
+}
+
+pub fn add_column(at: Size, kind: ColumnKind) -> Form {
+  fields = match kind {
+    :number => number_fields("", "", "")
+    :choice => choice_fields("", "")
+  }
+
+  Form { purpose: :add_column(at, kind), title: "New {kind} column", fields }
+}
+
+pub fn edit_column(table: Table, at: Size) -> Form {
+  column = table.columns[at]
+  title = "Column {column.name}"
+  match column.kind {
+    :number(places, allowed) => {
+      range: Text = if allowed == Range {} { "" } else { notation.range_text(allowed, places) }
+      Form {
+        purpose: :edit_column(at, :number),
+        title,
+        fields: number_fields(column.name, "{places}", range),
+      }
+    }
+    :choice(names) => {
+      Form {
+        purpose: :edit_column(at, :choice),
+        title,
+        fields: choice_fields(column.name, names.join(", ")),
+      }
+    }
+  }
+}
+
+// `others` are the columns whose names it can't have.
+pub fn Form.column(self, kind: ColumnKind, others: [Column]) -> Column {
+  name = @read(0, text => notation.read_column_name(text, others))
+  match kind {
+    :number => {
+      places: Places =
+        @read(1, text => if text.is_blank() { 0 } else { notation.read_places(text) })
+      Column { name, kind: :number(places, @read(2, text => notation.read_allowed(text, places))) }
+    }
+    :choice => Column { name, kind: :choice(@read(1, text => notation.read_choice_names(text))) }
+  }
+}
+
 // In a form that starts blank, Enter goes through the fields before it accepts them.
 pub fn Form.is_accepted_at(self, field: Size) -> Bool {
-  field == @fields.size - 1 or @purpose is :edit_row(_)
+  field == @fields.size - 1 or @purpose is :edit_row(_) | :edit_column(_, _)
 }

@@ -94,6 +94,11 @@ fn draw_rows(edit app: App, room: Size) {
 
 // Says what the cursor's column takes, or what to do next while the table is empty.
 fn hint(app: App) -> Text {
+  if app.table().columns.is_empty() {
+    return "Press n to add a column of numbers, or c for one of choices."
+  }
+
+  if not app.has_rows() { return "Press a to add a row, or n or c for another column." }
   column = app.table().columns.get(app.cursor.column)
     else return "The first row that matches a case decides its outcome."
   "{column.name} takes {notation.kind_text(column)}."
