@@ -1,8 +1,9 @@
 // The state of the editor, and what the user can do to it. This module knows nothing of the screen.
 import ./columns
 import ./forms { ColumnKind, Form, Refusal }
+import ./merges { Merge }
 import ./review { Finding }
-import ./rules { Cell, Row, Table }
+import ./rules { Cell, Row, Table, is_case, outcome }
 import ./sheet { Sheet }
 
 // `column` is one past the conditions when the cursor is on the outcome.
@@ -39,6 +40,8 @@ fn last_index(count: Size) -> Size { max(count - 1, 0) }
 
 // Every change of the table comes through here, and is checked afresh.
 fn App.show_table(edit self, take table: Table, cursor: Cursor) {
+  claim @sheet.review.table == old table
+
   @sheet = Frozen.of(Sheet(table))
   @revision += 1
   @cursor = Cursor {
@@ -176,4 +179,40 @@ fn App.apply_form(edit self, form: Form) {
 pub fn App.submit_form(edit self) {
   form = @form.take() else panic("a form is open")
   @apply_form(form) catch refusal { @form = Form { ..form, refusal } }
+}
+
+// The table's cursor follows, so that the finding's last row scrolls into view.
+pub fn App.select_finding(edit self, at: Size) {
+  if at == @cursor.finding { return }
+  @cursor.finding = at
+  @go_to_finding()
+}
+
+pub fn App.go_to_finding(edit self) {
+  finding = @selected_finding() else return
+  if finding.rows().last() is some(row) { @cursor.row = row }
+}
+
+// The row goes last, though any place would do, since a gap shares no case with another row.
+pub fn App.start_filling_gap(edit self, take cells: List<Cell>) {
+  @form = forms.fill_gap(@table(), cells)
+}
+
+pub fn App.accept_merge(edit self, merge: Merge) {
+  require @sheet.review.merges.has(merge)
+
+  // No case's outcome changes.
+  claim @sheet.review.table.columns == old @sheet.review.table.columns
+  claim every case: List<Int> {
+    if is_case(@sheet.review.table.columns, case) {
+      outcome(@sheet.review.table.rows, case) == outcome(old @sheet.review.table.rows, case)
+    }
+  }
+
+  cursor = Cursor { ..@cursor, row: merge.first }
+  @change(
+    merges.apply(@table(), merge),
+    cursor,
+    "Merged rows {merge.first + 1} and {merge.second + 1}",
+  )
 }

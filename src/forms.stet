@@ -78,6 +78,13 @@ pub fn add_row(table: Table, at: Size, draft: Row) -> Form {
   Form { purpose: :add_row(at), title: "New row {at + 1}", fields: row_fields(table, draft) }
 }
 
+pub fn fill_gap(table: Table, take cells: List<Cell>) -> Form {
+  Form {
+    ..add_row(table, table.rows.size, Row { cells, outcome: "" }),
+    first_field: table.columns.size,
+  }
+}
+
 pub fn edit_row(table: Table, at: Size, first_field: Size) -> Form {
   fields = row_fields(table, table.rows[at])
   Form { purpose: :edit_row(at), title: "Row {at + 1}", fields, first_field }

@@ -27,6 +27,21 @@ fn draw_finding(app: App, at: Size) {
   ui.styled_text(runs, wraps: at == app.cursor.finding)
 }
 
+fn offer_remedy(edit app: App) {
+  finding: Finding = app.selected_finding() else return
+  match finding {
+    :conflict(_) | :hidden(_, _) => if ui.is_pressed(:enter, help: "go to the row") {
+      app.go_to_finding()
+      ui.focus("rules")
+    }
+    :gap(gap) => if ui.is_pressed(:enter, help: "add a row for it") {
+      app.start_filling_gap(gap.cells)
+    }
+    :merge(merge) => if ui.is_pressed(:enter, help: "merge") { app.accept_merge(merge) }
+    :more_gaps => {}
+  }
+}
+
 fn findings_panel(edit app: App) {
   ui.panel("Findings: {wording.summary(app.sheet.review)}", height: :percent(42), () => {
     finding = app.selected_finding()
@@ -39,9 +54,10 @@ fn findings_panel(edit app: App) {
       draw_finding(app, at)
     })
 
-    app.cursor.finding = selected
+    app.select_finding(selected)
     ui.separator()
     ui.text(evidence.join("\n"))
+    offer_remedy(edit app)
   })
 }
 

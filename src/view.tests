@@ -66,3 +66,25 @@ test "a new change can't be followed by a redo, and every row can be deleted" {
   editor.press("uuuu")
   expect editor.app.table() == flawed() and editor.shows("nothing to undo")
 }
+
+test "Enter on a conflict goes to its later row" {
+  var editor = Editor(flawed())
+  editor.press("\t\r")
+  expect editor.session.focused_name() == "rules" and editor.shows("2 ▸30..60")
+}
+
+test "Enter on a gap adds a row for just that gap" {
+  var editor = Editor(refunds(["<= 30 | * | * | refund", "> 30 | > 100 | * | deny"]))
+  editor.press("\t\rcredit\r")
+  expect editor.shows("3 ▸>= 31 <= 100 * credit") and editor.shows("Every case has one outcome")
+  expect editor.session.focused_name() == "rules"
+}
+
+test "Enter on a merge makes it, and undo takes it back" {
+  table = refunds(["< 30 | * | * | refund", "> 60 | * | * | deny", "30..60 | * | * | refund"])
+  var editor = Editor(table)
+  editor.press("\t\r")
+  expect editor.app.table() == refunds(["<= 60 | * | * | refund", "> 60 | * | * | deny"])
+  editor.press("u")
+  expect editor.app.table() == table
+}
