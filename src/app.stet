@@ -172,6 +172,7 @@ fn App.apply_form(edit self, form: Form) {
 
       @change(changed, @cursor, "Changed the column {column.name}")
     }
+    :try_case => {}
   }
 }
 
@@ -215,4 +216,11 @@ pub fn App.accept_merge(edit self, merge: Merge) {
     cursor,
     "Merged rows {merge.first + 1} and {merge.second + 1}",
   )
+}
+
+// Starts from the example of the selected finding, or else of the cursor's row.
+pub fn App.start_trial(edit self, is_on_findings: Bool) {
+  of_finding = if is_on_findings or not @has_rows() { @selected_finding()?.example() } else { none }
+  start = of_finding else @sheet.review.reach[@cursor.row].example()
+  @form = forms.try_case(@table().columns, start)
 }

@@ -2,7 +2,9 @@
 import extra/term_ui as ui
 import extra/tui
 import ./app { App }
-import ./forms { Form }
+import ./forms { Form, Refusal }
+import ./rules { Table }
+import ./wording
 
 const dialog_width = 72
 const max_label_width = 24
@@ -38,25 +40,35 @@ fn focused_field(form: Form) -> Size? {
   none
 }
 
-fn draw_guidance(form: Form, field: Size) {
+fn draw_refusal(form: Form, refusal: Refusal) {
+  subject: Text = if refusal.field is some(at) { form.fields[at].label } else { "Refused" }
+  ui.text("{subject}: {refusal.message}", style: ui.theme().error)
+}
+
+// A trial is answered as it's typed.
+fn draw_trial(form: Form, table: Table) {
+  ui.separator()
+  case = form.case(table.columns) catch refusal { return draw_refusal(form, refusal) }
+  ui.text(wording.trial(table, case).join("\n"), style: tui.Style { bold: true })
+}
+
+fn draw_guidance(form: Form, table: Table, field: Size) {
   ui.separator()
   ui.text(form.fields[field].hint, style: ui.theme().muted)
-  if form.refusal is some(refusal) {
-    subject: Text = if refusal.field is some(at) { form.fields[at].label } else { "Refused" }
-    ui.text("{subject}: {refusal.message}", style: ui.theme().error)
-  }
-
+  if form.refusal is some(refusal) { draw_refusal(form, refusal) }
+  if form.purpose == :try_case { draw_trial(form, table) }
   ui.separator()
   enter = if form.is_accepted_at(field) { "accept" } else { "next" }
   ui.label("Enter {enter}   ↑↓ field   Ctrl-U clear   Esc close")
 }
 
 pub fn show(edit app: App) {
+  sheet = app.sheet
   edit form = app.form else return
   var entered: Size? = none, is_closed = false
   ui.dialog("form", copy form.title, width: :fixed(dialog_width), () => {
     entered = draw_fields(edit form)
-    draw_guidance(form, focused_field(form) else form.first_field)
+    draw_guidance(form, sheet.review.table, focused_field(form) else form.first_field)
     is_closed = ui.is_pressed(:escape)
   })
 

@@ -51,3 +51,28 @@ test "first letters stand for a choice only if they fit just one" {
   editor.press("ld\r\ra*\ry\r")
   expect editor.app.table().rows.map(row => row.cells[0]) == [:one_of([0]), :anything]
 }
+
+test "a case is answered as it's typed, on either side of an end" {
+  var editor = Editor(refunds([one_row[0], "30..60 | * | late | credit"]))
+  editor.press("t29")
+  expect editor.shows(`Row 1 matches it first, so it gets "refund".`) and not editor.shows("also")
+  editor.press("{clear}30\r12.5\rl")
+  expect editor.shows("Days = 30, Amount = 12.50, Reason = late.")
+  expect editor.shows(`It also matches row 2 ("credit").`)
+  editor.press("{up}{up}{clear}61")
+  expect editor.shows("No row matches it, so it has no outcome.")
+  editor.press(".5")
+  expect editor.shows("Days: 61.5 isn't a whole number")
+}
+
+test "a trial starts from the selected finding's example" {
+  var editor = Editor(refunds(one_row))
+  editor.press("\tt")
+  expect editor.app.form?.case(editor.app.table().columns) == [31, 0, 0]
+}
+
+test "a case can be tried before there are rows, and changes nothing" {
+  var editor = Editor(refunds([]))
+  editor.press("t5\r\r\r")
+  expect editor.app.form is none and editor.app.revision == 0
+}

@@ -14,6 +14,7 @@ pub type Purpose =
   | edit_row(at: Size)
   | add_column(at: Size, kind: ColumnKind)
   | edit_column(at: Size, kind: ColumnKind)
+  | try_case
 
 // Why a form wasn't accepted, and which field has to change, if it's down to one.
 pub data Refusal { field: Size?, message: Text }
@@ -168,6 +169,29 @@ pub fn Form.column(self, kind: ColumnKind, others: [Column]) -> Column {
     }
     :choice => Column { name, kind: :choice(@read(1, text => notation.read_choice_names(text))) }
   }
+}
+
+// A field that's left blank has the value from `start`, so that any one value can be tried quickly.
+pub fn try_case(columns: [Column], start: [Int]) -> Form {
+  fields = List.filled_by(columns.size, at => Field {
+    label: columns[at].name,
+    placeholder: notation.value_text(columns[at], start[at]),
+    hint: "Type one value. It takes {notation.kind_text(columns[at])}.",
+  })
+
+  Form { purpose: :try_case, title: "Try a case", fields }
+}
+
+pub fn Form.case(self, columns: [Column]) -> List<Int> {
+  var case = List<Int>()
+  for at, column in columns {
+    case.push(@read(at, text => {
+      if text.is_blank() { return notation.read_value(column, @fields[at].placeholder) }
+      notation.read_value(column, spell_out_choices(column, text))
+    }))
+  }
+
+  case
 }
 
 // In a form that starts blank, Enter goes through the fields before it accepts them.

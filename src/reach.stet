@@ -6,6 +6,12 @@ pub type Reach =
   | decides(List<Int>)  // a case that reaches the row
   | hidden(List<Int>)   // a case that matches the row, and that an earlier one takes
 
+pub fn Reach.example(self) -> List<Int> {
+  match self {
+    :decides(example) | :hidden(example) => example
+  }
+}
+
 pub spec fn is_true_of(reach: Reach, table: Table, row: Int) -> Bool {
   match reach {
     :decides(example) =>

@@ -86,3 +86,12 @@ pub fn Finding.rows(self) -> List<Size> {
     :merge(merge) => [merge.first, merge.second]
   }
 }
+
+pub fn Finding.example(self) -> List<Int>? {
+  match self {
+    :conflict(conflict) => conflict.example
+    :hidden(_, example) => example
+    :gap(gap) => gap.example
+    :more_gaps | :merge(_) => none
+  }
+}

@@ -87,6 +87,10 @@ pub fn show(edit app: App, file_name: Str) {
 
   rules_panel(edit app, file_name)
   findings_panel(edit app)
+  if not app.table().columns.is_empty() and pressed('t', help: "try") {
+    app.start_trial(ui.has_focus("findings"))
+  }
+
   if pressed('u', help: "undo") { app.undo() }
   if pressed('r') { app.redo() }
   if pressed('q', help: "quit") { ui.quit() }

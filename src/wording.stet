@@ -1,7 +1,7 @@
 // Puts cases and findings into words, for the screen and for an export. People count rows from 1.
 import ./notation { cell_text, value_text }
 import ./review { Finding, Review }
-import ./rules { Cell, Column, Table, deciding_row }
+import ./rules { Cell, Column, Table, deciding_row, matches }
 
 pub fn case_text(columns: [Column], case: [Int]) -> Text {
   if columns.is_empty() { return "any case" }
@@ -51,22 +51,32 @@ pub fn headline(table: Table, finding: Finding) -> Text {
   }
 }
 
-fn example_lines(table: Table, case: [Int]) -> List<Text> {
-  ["Example: {case_text(table.columns, case)}.", decision_text(table, case)]
-}
-
 // Returns the sentences that back a finding up.
 pub fn evidence(table: Table, finding: Finding) -> List<Text> {
-  match finding {
-    :conflict(conflict) => example_lines(table, conflict.example)
-    :hidden(_, example) => example_lines(table, example)
-    :gap(gap) => example_lines(table, gap.example)
-    :more_gaps => []
-    :merge(merge) => [
-      "The new row covers {conditions_text(table.columns, merge.cells)}.",
-      "No case's outcome would change.",
-    ]
+  if finding.example() is some(case) {
+    return ["Example: {case_text(table.columns, case)}.", decision_text(table, case)]
   }
+
+  :merge(merge) = finding else return []
+  [
+    "The new row covers {conditions_text(table.columns, merge.cells)}.",
+    "No case's outcome would change.",
+  ]
+}
+
+// Says what a case gets, and which later rows match it in vain.
+pub fn trial(table: Table, case: [Int]) -> List<Text> {
+  var lines: List<Text> = ["{case_text(table.columns, case)}.", decision_text(table, case)]
+  first = deciding_row(table.rows, case) else return lines
+  var later = List<Text>()
+  for at in first + 1..table.rows.size {
+    if matches(table.rows[at].cells, case) {
+      later.push("row {at + 1} (\"{table.rows[at].outcome}\")")
+    }
+  }
+
+  if not later.is_empty() { lines.push("It also matches {later.join(", ")}.") }
+  lines
 }
 
 // Counts the findings, as in "2 conflicts, 0 hidden rows, 1 gap".
