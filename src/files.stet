@@ -1,6 +1,7 @@
 // Reads and writes the user's files.
 import file_changes { Snapshot }
 import io
+import ./report
 import ./rules { Table }
 import ./table_file
 
@@ -59,5 +60,18 @@ pub fn Store.warning(self) -> Text {
     :saved => ""
     :changed_elsewhere => "Not saved: another program changed the file. Press S to overwrite it."
     :failed(reason) => "Not saved: {reason}. Press S to try again."
+  }
+}
+
+// Replaces only an earlier export, so a mistaken name can't destroy the table or another document.
+pub fn export(path: Path, document: Str) {
+  io.update(path, contents => {
+    if contents is some(bytes) and not (bytes.is_empty() or bytes.starts_with(report.marker)) {
+      fail Failure { message: "{path.display()} is already there, and isn't an export" }
+    }
+
+    copy document.bytes
+  }) catch io.Error(e) {
+    fail Failure { message: "{e}" }
   }
 }

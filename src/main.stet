@@ -1,4 +1,4 @@
-// ruletable FILE
+// ruletable FILE [--export REPORT]
 //
 // Opens the table in FILE, or starts one, and edits it on the terminal until the user quits. Each
 // change is saved as it's made.
@@ -10,13 +10,17 @@ import terminal
 import extra/term_ui as ui
 import ./app { App }
 import ./files { Failure, Store }
+import ./report
 import ./table_file
 import ./view
 
 // Edits a table of business rules, and finds its gaps and contradictions.
-data Options { file: cli.File }
+data Options {
+  file: cli.File,
+  report: cli.File?,  // where x exports to, in place of FILE.md in the current folder
+}
 
-Options is cli.Cli { file as "FILE" }
+Options is cli.Cli { file as "FILE", report as "--export REPORT" }
 
 // How long the program has to finish after a signal such as SIGTERM.
 const time_to_stop = 5s
@@ -37,15 +41,26 @@ fn save_changes(edit state: State, path: Path) {
   state.app.warning = state.store.warning()
 }
 
+fn export(edit app: App, path: Path, title: Str) {
+  app.notice = "Exported to {path.display()}."
+  files.export(path, report.markdown(app.sheet.review, title)) catch e {
+    app.notice = "Not exported: {e.message}."
+  }
+}
+
 fn run(options: Options) -> ui.Ending {
   path = options.file.path()
-  file_name: Text = options.file.text()
+  file_name: Text = options.file.text().cut_last('/').1 else options.file.text()
+  report_path: Path = if options.report is some(file) { file.path() } else { "./{file_name}.md" }
   (table, store) = files.open(path)
   var state = State { app: App(table), store }
   (ending, received) = terminal.full_screen(time_to_stop, screen => with ScreenIo = screen.io() {
     ui.run(edit state, (edit draft, edit provider) => with ui.View = edit provider {
       view.show(edit draft.app, file_name)
       save_changes(edit draft, path)
+      if ui.is_pressed(:char('x'), help: "export") {
+        export(edit draft.app, report_path, file_name)
+      }
     })
   }) catch e {
     fail Failure { message: "can't use the terminal: {e}" }

@@ -5,6 +5,8 @@ import server/scenarios {
 }
 import ./helpers { refunds }
 import ./main
+import ./report
+import ./review { Review }
 import ./table_file
 
 const three_rows = ["1 | * | * | a", "2 | * | * | b", "3 | * | * | c"]
@@ -22,8 +24,8 @@ fn press(editor: HostProcess, keys: Str, expected: Str) {
   expect becomes_true(5s, () => screen(editor).contains(expected))
 }
 
-fn open_editor() -> HostProcess {
-  editor = start_command("rules.json", has_terminal: true)
+fn open_editor(arguments: Str = "rules.json") -> HostProcess {
+  editor = start_command(arguments, has_terminal: true)
   press(editor, "", "Findings")
   editor
 }
@@ -61,5 +63,26 @@ test "if two editors save at once, one wins and the other is told" with scenario
     expect screen(first).contains("Not saved") != has_first_won
     swapped = [three_rows[1], three_rows[0], three_rows[2]]
     expect read_file("rules.json") == saved(if has_first_won { three_rows[1..] } else { swapped })
+  })
+}
+
+test "x exports the table as it is now, over any earlier export" with scenarios {
+  scenarios.run(main.main, autostart: false, () => {
+    write_file("rules.json", saved(three_rows))
+    editor = open_editor()
+    press(editor, "x", "Exported to ./rules.json.md")
+    press(editor, "d", "Deleted")
+    press(editor, "dx", "Exported")
+    expect read_file("rules.json.md")
+      == report.markdown(Review(refunds(three_rows[2..])), "rules.json")
+  })
+}
+
+test "an export replaces neither the table nor another document" with scenarios {
+  scenarios.run(main.main, autostart: false, () => {
+    write_file("rules.json", saved(three_rows))
+    write_file("notes.md", "my notes")
+    press(open_editor("rules.json --export {each("rules.json", "notes.md")}"), "x", "Not exported")
+    expect read_file("rules.json") == saved(three_rows) and read_file("notes.md") == "my notes"
   })
 }

@@ -1,0 +1,66 @@
+import ./helpers { Model, Rule, refunds }
+
+test "an export has the rules, an example of each, and the findings" {
+  table = refunds(["<= 30 | * | * | refund", "> 20 | > 9.99 | * | deny", "5 | * | late | refund"])
+  expect markdown(Review(table), "refunds.json") == """
+    {marker}
+    # refunds.json
+
+    ## Rules
+
+    The first row that matches a case decides its outcome.
+    `*` means anything, and `5..9` includes both 5 and 9.
+
+    | Row | Days  | Amount | Reason | Outcome |
+    | --- | ----- | ------ | ------ | ------- |
+    | 1   | <= 30 | *      | *      | refund  |
+    | 2   | > 20  | > 9.99 | *      | deny    |
+    | 3   | 5     | *      | late   | refund  |
+
+    - **Days** takes whole numbers, >= 0.
+    - **Amount** takes steps of 0.01, >= 0.
+    - **Reason** takes damaged, late, unwanted.
+
+    ## Examples
+
+    Each of these cases is decided by the row that it names. A hidden row has none.
+
+    | Row | Days | Amount | Reason  | Outcome |
+    | --- | ---- | ------ | ------- | ------- |
+    | 1   | 0    | 0.00   | damaged | refund  |
+    | 2   | 31   | 10.00  | damaged | deny    |
+
+    ## Findings
+
+    1 conflict, 1 hidden row, 1 gap.
+
+    - **Conflict:** Row 1 says "refund" where row 2 says "deny".
+      Example: Days = 21, Amount = 10.00, Reason = damaged.
+      Row 1 matches it first, so it gets "refund".
+
+    - **Hidden:** Row 3 never applies, since earlier rows take all its cases.
+      Example: Days = 5, Amount = 0.00, Reason = late.
+      Row 1 matches it first, so it gets "refund".
+
+    - **Gap:** No row covers Days >= 31; Amount < 10.
+      Example: Days = 31, Amount = 0.00, Reason = damaged.
+      No row matches it, so it has no outcome.
+
+    """
+}
+
+test "the user's words can't break the table or become markup" {
+  expect escape("a|b <i>*é*</i> <= 5") == `a\|b \<i>\*é\*\</i> <= 5`
+}
+
+test "each example, read back from its text, is decided by its row" (drawn: List<Rule>) {
+  model = Model(drawn)
+  for line in examples_section(Review(model.table)).lines()[6..] {
+    cells = line.split('|').map(cell => cell.trim())
+    [_, row, count, color, weight, verdict, _] = cells else panic("a line has five cells")
+    case = [count.to_int(), ["red", "green", "blue"].find(color), weight.replace(".", "").to_int()]
+    first = model.first_fit(case.map(value => value else panic("it's a value")))
+      else panic("no rule fits")
+    expect row == "{first + 1}" and verdict == "{model.rules[first].verdict}"
+  }
+}
