@@ -20,6 +20,7 @@ pub type App {
   pub notice: Text = "",   // what the last key did
   pub warning: Text = "",  // stays until the table is saved
   pub form: Form? = none,
+  pub is_help_open: Bool = false,
   past: List<Version> = [],
   future: List<Version> = [],
 }

@@ -5,6 +5,7 @@ import extra/tui { Color, Run, Style }
 import ./app { App }
 import ./form_view
 import ./grid
+import ./help
 import ./review { Finding }
 import ./wording
 
@@ -93,6 +94,7 @@ pub fn show(edit app: App, file_name: Str) {
 
   if pressed('u', help: "undo") { app.undo() }
   if pressed('r') { app.redo() }
+  if pressed('?', help: "all keys") { app.is_help_open = true }
   if pressed('q', help: "quit") { ui.quit() }
   if not app.warning.is_empty() {
     ui.text(app.warning, style: Style { color: :red, bold: true })
@@ -101,4 +103,5 @@ pub fn show(edit app: App, file_name: Str) {
   ui.label(app.notice)
   ui.key_help()
   form_view.show(edit app)
+  help.show(edit app.is_help_open)
 }

@@ -88,3 +88,11 @@ test "Enter on a merge makes it, and undo takes it back" {
   editor.press("u")
   expect editor.app.table() == table
 }
+
+test "the help opens and closes, and keys don't edit behind it" {
+  var editor = Editor(flawed())
+  editor.press("?d")
+  expect editor.shows("move the row up") and editor.app.table() == flawed()
+  editor.press("q")
+  expect not editor.shows("move the row up") and not editor.session.has_quit()
+}
