@@ -1,6 +1,8 @@
-import ./editor { Editor, down, left, right }
+import ./editor { Editor, down, escape, left, right }
 import ./helpers { refunds }
+import ./review { Review }
 import ./rules { Table }
+import ./table_file
 
 fn flawed() -> Table {
   refunds(["<= 30 | * | * | refund", "30..60 | * | * | credit", "5 | * | late | refund"])
@@ -95,4 +97,33 @@ test "the help opens and closes, and keys don't edit behind it" {
   expect editor.shows("move the row up") and editor.app.table() == flawed()
   editor.press("q")
   expect not editor.shows("move the row up") and not editor.session.has_quit()
+}
+
+const typing = [
+  "0", "30", "<= 30", "> 9.5", "1..", "l", "damaged, un", ",x", "*", "\x15", "\r\r\r\r",
+]
+
+// Each step is a key or a click that the screen listens for, or some text that suits a form.
+test "whatever is pressed, the findings are those of the table, and undo restores it" (
+  choices: List<u8>,
+) {
+  var editor = Editor(flawed())
+  for choice in choices.first_items(60) {
+    events = editor.session.active_events()
+    if editor.app.form is not none and choice % 2 == 0 {
+      editor.press(typing[choice / 2 % typing.size])
+    } else {
+      editor.session.send_event(events[choice % events.size])
+      editor.press("")
+    }
+
+    if editor.session.has_quit() { return }
+    reopened = table_file.decode(table_file.encode(editor.app.table()))
+    expect reopened == editor.app.table()
+    expect editor.app.sheet.findings == Review(reopened).findings()
+  }
+
+  editor.press(escape)
+  editor.press("u".repeat(editor.app.revision))
+  expect editor.app.table() == flawed()
 }
