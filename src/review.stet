@@ -64,8 +64,28 @@ pub fn Review.new(take table: Table) -> Review {
   }
 }
 
+pub spec fn was_found(checked: Review, finding: Finding) -> Bool {
+  match finding {
+    :conflict(conflict) => checked.conflicts.has(conflict)
+    :hidden(row, example) => row < checked.reach.size and checked.reach[row] == :hidden(example)
+    :gap(gap) => checked.gaps.has(gap)
+    :more_gaps => checked.has_more_gaps
+    :merge(merge) => checked.merges.has(merge)
+  }
+}
+
 // Returns all of the findings, in the order in which they're shown.
 pub fn Review.findings(self) -> List<Finding> {
+  // Nothing is made up, and nothing that was found is left out.
+  claim every finding in result { was_found(self, finding) }
+  claim every conflict in @conflicts { result.has(:conflict(conflict)) }
+  claim every row, found in @reach {
+    if found is :hidden(example) { result.has(:hidden(row, example)) }
+  }
+
+  claim every gap in @gaps { result.has(:gap(gap)) }
+  claim if @has_more_gaps { result.has(:more_gaps) }
+
   var findings = @conflicts.map(conflict => Finding.conflict(conflict))
   for row, found in @reach {
     if found is :hidden(example) { findings.push(:hidden(row, example)) }

@@ -23,7 +23,20 @@ pub data Row { cells: List<Cell>, outcome: Text }
 
 pub data Table { columns: List<Column> = [], rows: List<Row> = [] }
 
+pub spec fn is_above(value: Int, low: End?) -> Bool {
+  end = low else return true
+  if end.is_included { value >= end.value } else { value > end.value }
+}
+
+pub spec fn is_below(value: Int, high: End?) -> Bool {
+  end = high else return true
+  if end.is_included { value <= end.value } else { value < end.value }
+}
+
 pub fn Range.has(self, value: Int) -> Bool {
+  // Each end is the comparison that was written: >=, >, <= or <.
+  claim result == (is_above(value, @low) and is_below(value, @high))
+
   if @low is some(end) and (value < end.value or (value == end.value and not end.is_included)) {
     return false
   }

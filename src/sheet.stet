@@ -18,6 +18,8 @@ pub type Sheet {
   pub readonly texts: List<List<Text>>,
   pub readonly widths: List<Size>,
 }
+  // The findings on the screen are never out of date.
+  claim @findings == @review.findings()
 
 fn statuses_of(checked: Review) -> List<Status> {
   var statuses = List.filled(checked.table.rows.size, Status.fine)
