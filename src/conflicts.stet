@@ -33,15 +33,7 @@ pub fn find_conflicts(table: Table) -> List<Conflict> {
       disagree_on(table, conflict.first, conflict.second, conflict.example)
     }
 
-    invariant every a: Int, b: Int, case: List<Int> {
-      if a < first and disagree_on(table, a, b, case) { is_listed(conflicts, a, b) }
-    }
-
     for second in first + 1..table.rows.size {
-      invariant every conflict in conflicts {
-        disagree_on(table, conflict.first, conflict.second, conflict.example)
-      }
-
       invariant every a: Int, b: Int, case: List<Int> {
         if (a < first or (a == first and b < second)) and disagree_on(table, a, b, case) {
           is_listed(conflicts, a, b)

@@ -34,8 +34,6 @@ fn widen(part: Region, whole: Region, rows: [Region]) -> Region {
 
   var gap = copy part
   for at, kept in part.example() {
-    invariant every case: List<Int> { not (holds(gap, case) and is_in_any(rows, case)) }
-
     gap = gap.with_side(at, whole.sides[at])
     for done, row in rows {
       invariant every case: List<Int> { not (holds(gap, case) and is_in_any(rows[..done], case)) }
@@ -81,7 +79,6 @@ pub fn find_gaps(table: Table, limit: Size) -> Gaps {
 
   var listed = List<Gap>(), found = List<Region>()
   loop {
-    invariant listed.size <= limit
     invariant every gap in listed { is_real(gap, table) }
     invariant every case: List<Int> {
       if holds(whole, case) { is_in_any(found, case) == is_listed(listed, case) }

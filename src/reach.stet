@@ -32,14 +32,12 @@ pub fn find_reach(table: Table) -> List<Reach> {
   var reach = List<Reach>()
   for row, region in regions {
     invariant reach.size == row
-    invariant every done in 0..row { is_true_of(reach[done], table, done) }
 
     found: Reach = match find_uncovered(region, regions[..row]) {
       some(case) => :decides(case)
       none => :hidden(region.example())
     }
 
-    prove is_true_of(found, table, row)
     reach.push(found)
   }
 

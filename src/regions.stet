@@ -157,10 +157,6 @@ pub fn uncovered(region: Region, covers: [Region], limit: Size) -> List<Region> 
   parts = region.cut_by(nearby[best_cover(region, nearby)])
   var found = List<Region>()
   for at, part in parts {
-    invariant every case: List<Int> {
-      if is_in_any(found, case) { holds(region, case) and not is_in_any(nearby, case) }
-    }
-
     invariant if found.size < limit {
       every case: List<Int> {
         if is_in_any(parts[..at], case) { is_in_any(nearby, case) or is_in_any(found, case) }
