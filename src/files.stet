@@ -12,17 +12,17 @@ pub type SaveState = saved | changed_elsewhere | failed(Text)
 // What this run last read from the table's file or wrote there, and how its latest save went.
 pub type Store { known: Frozen<Snapshot>, pub readonly state: SaveState = :saved }
 
-// A missing file is an empty table, and is created at the first change.
+// A file that's missing or empty is an empty table, and is written at the first change.
 pub fn open(path: Path) -> (Table, Store) {
   known = file_changes.snapshot(path) catch e {
     fail Failure { message: "can't read the table: {e}" }
   }
 
   table = match known.bytes {
-    some(bytes) => table_file.decode(bytes) catch e {
+    some(bytes) if not bytes.is_empty() => table_file.decode(bytes) catch e {
       fail Failure { message: "that file doesn't hold a valid table: {e.message}" }
     }
-    none => Table {}
+    else => Table {}
   }
 
   (table, Store { known: Frozen.of(known) })

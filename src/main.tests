@@ -68,3 +68,10 @@ test "a table that can't be saved is printed at the end" {
   expect main() == 1
   expect Stdout.out.contains("Not saved") and Stdout.out.contains(`"outcome":"refund"`)
 }
+
+test "an empty file is a new table" {
+  run_as_written()
+  Fs.files["rules.json"] = []
+  Stdin.after(1s, "arefund\rq")
+  expect main() == 0 and table_file.decode(Fs.files["rules.json"]).rows.size == 1
+}
