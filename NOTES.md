@@ -16,3 +16,24 @@
 5. A merge is offered only when no case's outcome would change.
 6. What I'm shown is about the table as it is now, after every edit and every undo.
 7. I don't lose work: an edit is saved or I'm told that it isn't, and nobody else's file is overwritten.
+
+## Other rules
+- A number has at most 18 digits, counting its column's decimal places. One that's larger, or finer
+  than its column, is refused. Thousands separators and exponents aren't read.
+- A cell that no possible value fits is refused, so every row matches some case.
+- Outcomes are compared exactly, so `Refund` and `refund` differ. Names of columns and choices are
+  compared whatever their case, and a choice can't contain a comma or be `*`.
+- Rows that overlap and have the same outcome don't conflict. A hidden row is reported whatever its
+  outcome, and its conflicts are too.
+- An example uses the first choice that fits, and the number nearest to zero in the part that was found.
+- Each gap is described as widely as it can be, so two gaps may share cases.
+- A merge is offered when one row can match exactly the cases of two, and neither is hidden. The new
+  row takes the earlier one's place.
+- A new row goes below the cursor, and a row for a gap goes last.
+- A change to a column is refused if a row's cell couldn't be kept. A choice is renamed by changing it
+  in its place, in a list of the same length. A column can't change between numbers and choices.
+- Undo goes back to the start of the session, and no further.
+- If a save fails, or another program has changed the file, the screen says so until `S` saves it.
+  Leaving with an unsaved table prints it and exits with 1.
+- A file that isn't a valid table is refused and left alone. An empty file is a new table.
+- An export replaces only an earlier export or an empty file.
