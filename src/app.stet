@@ -24,6 +24,16 @@ pub type App {
   past: List<Version> = [],
   future: List<Version> = [],
 }
+  // The table is saved when the revision moves on, so it never changes without that.
+  claim every method {
+    @revision > old @revision
+      or (@revision == old @revision and @sheet.review.table == old @sheet.review.table)
+  }
+
+pub spec fn counts_changes(before: App, after: App) -> Bool {
+  after.revision > before.revision
+    or (after.revision == before.revision and after.sheet.review.table == before.sheet.review.table)
+}
 
 pub fn App.new(take table: Table) -> App { App { sheet: Frozen.of(Sheet(table)) } }
 

@@ -10,10 +10,16 @@ pub data Failure { message: Text }
 pub type SaveState = saved | changed_elsewhere | failed(Text)
 
 // What this run last read from the table's file or wrote there, and how its latest save went.
-pub type Store { known: Frozen<Snapshot>, pub readonly state: SaveState = :saved }
+pub type Store {
+  known: Frozen<Snapshot>,
+  pub readonly state: SaveState = :saved,
+  pub readonly table: ProofOnly<Table>,  // the table that `state` is about
+}
 
 // A file that's missing or empty is an empty table, and is written at the first change.
 pub fn open(path: Path) -> (Table, Store) {
+  claim if succeeds { result.1.table == result.0 }
+
   known = file_changes.snapshot(path) catch e {
     fail Failure { message: "can't read the table: {e}" }
   }
@@ -25,7 +31,8 @@ pub fn open(path: Path) -> (Table, Store) {
     else => Table {}
   }
 
-  (table, Store { known: Frozen.of(known) })
+  store = Store { known: Frozen.of(known), table: proof_only(table) }
+  (table, store)
 }
 
 fn state_after(error: io.Error) -> SaveState {
@@ -34,6 +41,15 @@ fn state_after(error: io.Error) -> SaveState {
 
 // Replaces the file in one step, unless someone else has changed it.
 pub fn Store.save(edit self, path: Path, table: Table) {
+  claim @table == table
+
+  // It counts as saved only once this table has been written to the file.
+  claim (@state == :saved) == Snapshot.replace_if_unchanged returned _
+  claim before Snapshot.replace_if_unchanged(_, to, written, _) {
+    to == path and written == table_file.encode(table).bytes
+  }
+
+  @table = proof_only(table)
   bytes = table_file.encode(table).into_bytes()
   @known.replace_if_unchanged(path, bytes) catch e {
     @state = state_after(e)
@@ -45,6 +61,8 @@ pub fn Store.save(edit self, path: Path, table: Table) {
 
 // Tries again at the user's request. It overwrites another's change only if they were told of one.
 pub fn Store.save_again(edit self, path: Path, table: Table) {
+  claim if @state == :saved { @table == table }
+
   if @state == :changed_elsewhere {
     @known = Frozen.of(file_changes.snapshot(path) catch e {
       @state = state_after(e)
@@ -56,6 +74,8 @@ pub fn Store.save_again(edit self, path: Path, table: Table) {
 }
 
 pub fn Store.warning(self) -> Text {
+  claim result.is_empty() == (@state == :saved)
+
   match @state {
     :saved => ""
     :changed_elsewhere => "Not saved: another program changed the file. Press S to overwrite it."

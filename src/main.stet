@@ -27,6 +27,11 @@ const time_to_stop = 5s
 
 // `revision` is that of the last table that the store was given.
 type State { app: App, store: Store, revision: Size = 0 }
+  // No change can go unnoticed.
+  claim @revision <= @app.revision
+  claim if @revision == @app.revision and @store.state == :saved {
+    @store.table == @app.sheet.review.table
+  }
 
 fn save_changes(edit state: State, path: Path) {
   if state.revision != state.app.revision {
@@ -48,6 +53,17 @@ fn export(edit app: App, path: Path, title: Str) {
   }
 }
 
+// Draws the screen and handles a key.
+fn respond(edit state: State, path: Path, report_path: Path, file_name: Str) {
+  // After every key, the table on the screen is the one that was saved, or else there's a warning.
+  claim state.app.warning.is_empty() == (state.store.state == :saved)
+  claim if state.store.state == :saved { state.store.table == state.app.sheet.review.table }
+
+  view.show(edit state.app, file_name)
+  save_changes(edit state, path)
+  if ui.is_pressed(:char('x'), help: "export") { export(edit state.app, report_path, file_name) }
+}
+
 fn run(options: Options) -> ui.Ending {
   path = options.file.path()
   file_name: Text = options.file.text().cut_last('/').1 else options.file.text()
@@ -56,11 +72,7 @@ fn run(options: Options) -> ui.Ending {
   var state = State { app: App(table), store }
   (ending, received) = terminal.full_screen(time_to_stop, screen => with ScreenIo = screen.io() {
     ui.run(edit state, (edit draft, edit provider) => with ui.View = edit provider {
-      view.show(edit draft.app, file_name)
-      save_changes(edit draft, path)
-      if ui.is_pressed(:char('x'), help: "export") {
-        export(edit draft.app, report_path, file_name)
-      }
+      respond(edit draft, path, report_path, file_name)
     })
   }) catch e {
     fail Failure { message: "can't use the terminal: {e}" }

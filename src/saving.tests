@@ -3,6 +3,7 @@ import extra/tui
 import server/scenarios {
   HostProcess, becomes_true, power_loss, read_file, start_command, wait, write_file,
 }
+import ./editor { Editor, clear, down }
 import ./helpers { refunds }
 import ./main
 import ./report
@@ -36,6 +37,40 @@ test "an edit that's on the screen survives a power cut" with scenarios {
     press(open_editor(), "d", "Deleted row 1")
     power_loss()
     expect read_file("rules.json") == saved(three_rows[1..])
+  })
+}
+
+// The keys for one change of each kind, in an order that works, and the notice that each gives.
+const every_change: [(Str, Str)] = [
+  ("d", "Deleted row 1"),
+  ("J", "Swapped rows 1 and 2"),
+  ("K", "Swapped rows 2 and 1"),
+  ("\r{clear}< 3\r", "Changed row 1"),
+  ("a4\r\r\rc\r", "Added row 2"),
+  ("y{clear}9\r\r\r{clear}d\r", "Added row 3"),
+  ("nWeight\r1\r\r", "Added the column Weight"),
+  ("e{down}{clear}2\r", "Changed the column Weight"),
+  ("cOpened\ryes, no\r", "Added the column Opened"),
+  ("D", "Deleted the column Opened"),
+  ("\t\re\r", "Added row 5"),
+  ("{down}\r", "Merged rows 2 and 4"),
+]
+
+// A twin with no disk gets the same keys, and says which table is on the screen.
+test "the file holds the table on the screen after each change, undo and redo" with scenarios {
+  scenarios.run(main.main, autostart: false, () => {
+    write_file("rules.json", saved(three_rows))
+    editor = open_editor()
+    var twin = Editor(refunds(three_rows))
+    for (change, notice) in every_change {
+      for (keys, prefix) in [(change, ""), ("u", "Undone: "), ("r", "Redone: ")] {
+        before = read_file("rules.json")
+        twin.press(keys)
+        press(editor, keys, "{prefix}{notice}")
+        expect read_file("rules.json") == table_file.encode(twin.app.table())
+        expect read_file("rules.json") != before
+      }
+    }
   })
 }
 

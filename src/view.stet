@@ -2,7 +2,7 @@
 // state only inside a handler.
 import extra/term_ui as ui
 import extra/tui { Color, Run, Style }
-import ./app { App }
+import ./app { App, counts_changes }
 import ./form_view
 import ./grid
 import ./help
@@ -81,6 +81,8 @@ fn rules_panel(edit app: App, file_name: Str) {
 }
 
 pub fn show(edit app: App, file_name: Str) {
+  claim counts_changes(old app, app)
+
   ui.intercept_keys(_ => {
     app.notice.clear()
     false
