@@ -34,6 +34,7 @@
   in its place, in a list of the same length. A column can't change between numbers and choices.
 - Undo goes back to the start of the session, and no further.
 - If a save fails, or another program has changed the file, the screen says so until `S` saves it.
+  `S` overwrites another's change only once that warning has shown for a second since the last edit.
   Leaving with an unsaved table prints it and exits with 1.
 - A file that isn't a valid table is refused and left alone. An empty file is a new table.
 - An export replaces only an earlier export or an empty file.

@@ -7,7 +7,11 @@ import ./table_file
 
 pub data Failure { message: Text }
 
-pub type SaveState = saved | changed_elsewhere | failed(Text)
+pub type SaveState =
+  | saved
+  | changed_elsewhere
+  | told_of_change  // the same, once the user has had time to read the warning
+  | failed(Text)
 
 // What this run last read from the table's file or wrote there, and how its latest save went.
 pub type Store {
@@ -49,6 +53,20 @@ pub fn Store.save(edit self, path: Path, table: Table) {
     to == path and written == table_file.encode(table).bytes
   }
 
+  // It replaces only what this run last read or wrote.
+  claim before Snapshot.replace_if_unchanged(seen, _, _, _) { seen.bytes == old @known.bytes }
+  claim never uses files except [Snapshot.replace_if_unchanged]
+  claim if @state == :saved {
+    @known.bytes is some(written) and written == table_file.encode(table).bytes
+  } else {
+    @known.bytes == old @known.bytes
+  }
+
+  // No other failure can lead to an overwrite.
+  claim (@state == :changed_elsewhere)
+    == Snapshot.replace_if_unchanged failed io.Error { reason: :changed, .. }
+  claim @state != :told_of_change
+
   @table = proof_only(table)
   bytes = table_file.encode(table).into_bytes()
   @known.replace_if_unchanged(path, bytes) catch e {
@@ -59,11 +77,21 @@ pub fn Store.save(edit self, path: Path, table: Table) {
   (@known, @state) = (Frozen.of(Snapshot { bytes }), :saved)
 }
 
+pub fn Store.mark_told(edit self) {
+  require @state == :changed_elsewhere
+
+  @state = :told_of_change
+}
+
 // Tries again at the user's request. It overwrites another's change only if they were told of one.
 pub fn Store.save_again(edit self, path: Path, table: Table) {
   claim if @state == :saved { @table == table }
+  claim never uses files except [files.read, Store.save]
+  claim before Store.save(store, _, _) {
+    old @state == :told_of_change or store.known.bytes == old @known.bytes
+  }
 
-  if @state == :changed_elsewhere {
+  if @state == :told_of_change {
     @known = Frozen.of(file_changes.snapshot(path) catch e {
       @state = state_after(e)
       return
@@ -78,7 +106,8 @@ pub fn Store.warning(self) -> Text {
 
   match @state {
     :saved => ""
-    :changed_elsewhere => "Not saved: another program changed the file. Press S to overwrite it."
+    :changed_elsewhere | :told_of_change =>
+      "Not saved: another program changed the file. Press S to overwrite it."
     :failed(reason) => "Not saved: {reason}. Press S to try again."
   }
 }

@@ -22,8 +22,15 @@ data Options {
 
 Options is cli.Cli { file as "FILE", report as "--export REPORT" }
 
+// Only the store and the export write files, and each has rules about what it may replace.
+claim never uses files except [files.read, Store.save, files.export]
+
 // How long the program has to finish after a signal such as SIGTERM.
 const time_to_stop = 5s
+
+// How long the warning of another's change shows before S overwrites it. An S that comes sooner was
+// typed ahead, or was meant as "try again".
+const time_to_read = 1s
 
 // `revision` is that of the last table that the store was given.
 type State { app: App, store: Store, revision: Size = 0 }
@@ -37,6 +44,11 @@ fn save_changes(edit state: State, path: Path) {
   if state.revision != state.app.revision {
     state.revision = state.app.revision
     state.store.save(path, state.app.table())
+  }
+
+  if state.store.state == :changed_elsewhere
+      and ui.after("warning {state.revision}", time_to_read) {
+    state.store.mark_told()
   }
 
   if state.store.state != :saved and ui.is_pressed(:char('S')) {

@@ -1,7 +1,7 @@
 // These tests run the real main on a simulated machine, where programs share a disk that can fail.
 import extra/tui
 import server/scenarios {
-  HostProcess, becomes_true, power_loss, read_file, start_command, wait, write_file,
+  HostProcess, becomes_true, power_loss, read_file, set_disk_fault, start_command, wait, write_file,
 }
 import ./editor { Editor, clear, down }
 import ./helpers { refunds }
@@ -82,8 +82,129 @@ test "of two editors on one file, the second overwrites only when asked to" with
     press(second, "dd", "another program changed the file")
     expect read_file("rules.json") == saved(three_rows[1..])
 
+    wait(2s)
     second.type_text("Sq")
     expect second.wait_for_exit(5s) == 0 and read_file("rules.json") == saved(three_rows[2..])
+  })
+}
+
+test "if a sync fails I'm told, and a power cut leaves a whole table" with scenarios {
+  scenarios.run(main.main, autostart: false, () => {
+    write_file("rules.json", saved(three_rows))
+    editor = open_editor()
+    set_disk_fault(:error_after(each(0, 1)))  // the file's sync, or its folder's
+    press(editor, "d", "Not saved")
+    power_loss()
+    expect [saved(three_rows), saved(three_rows[1..])].any(text => read_file("rules.json") == text)
+  })
+}
+
+const theirs = "another program's work"
+
+// Returns an editor whose save has failed, of a file that another program has changed since.
+fn failed_and_overtaken() -> HostProcess {
+  write_file("rules.json", saved(three_rows))
+  editor = open_editor()
+  set_disk_fault(:full)
+  press(editor, "d", "Press S to try again")
+  set_disk_fault(:ok)
+  write_file("rules.json", theirs)
+  editor
+}
+
+test "S after a failed save tells of another's change, and doesn't overwrite it" with scenarios {
+  scenarios.run(main.main, autostart: false, () => {
+    editor = failed_and_overtaken()
+    wait(5s)
+    for keys in each(["S", ""], ["SS", ""], ["S", "S"], ["dS", ""]) {
+      editor.type_text(keys)
+      wait(300ms)
+    }
+
+    wait(5s)
+    expect read_file("rules.json") == theirs
+    expect screen(editor).contains("another program changed the file")
+  })
+}
+
+test "leaving overwrites nobody's change, and prints the table" with scenarios {
+  scenarios.run(main.main, autostart: false, () => {
+    editor = failed_and_overtaken()
+    if each(false, true) { press(editor, "S", "another program changed the file") }
+    wait(5s)
+    editor.type_text(each("q", "\x03"))
+    expect editor.wait_for_exit(5s) == 1 and read_file("rules.json") == theirs
+    expect editor.terminal_output().replace("\r", "").contains(saved(three_rows[1..]))
+  })
+}
+
+test "leaving saves the table if the disk works again" with scenarios {
+  scenarios.run(main.main, autostart: false, () => {
+    write_file("rules.json", saved(three_rows))
+    editor = open_editor()
+    set_disk_fault(:full)
+    press(editor, "d", "Not saved")
+    set_disk_fault(:ok)
+    match each("q", "signal") {
+      "signal" => editor.signal(each(:term, :hup))
+      else => editor.type_text("q")
+    }
+
+    expect becomes_true(5s, () => read_file("rules.json") == saved(three_rows[1..]))
+  })
+}
+
+type Event = swap_rows | undo | press_s | another_writes | disk_fills | disk_empties
+type Events = List<Event> where it.size <= 12
+type Warning = no_warning | try_again | overwrite
+
+fn warning_on(editor: HostProcess) -> Warning {
+  text = screen(editor)
+  if text.contains("Press S to overwrite") { return :overwrite }
+  if text.contains("Not saved") { :try_again } else { :no_warning }
+}
+
+test "whatever happens, my work is saved or I'm told, and theirs goes only if I say so" (
+  events: Events,
+) with scenarios {
+  scenarios.run(main.main, autostart: false, () => {
+    write_file("rules.json", saved(three_rows))
+    editor = open_editor()
+    var twin = Editor(refunds(three_rows)), is_full = false
+    var their_text: Text? = none  // what another program wrote, until I choose to overwrite it
+    for at, event in events {
+      (warning, table) = (warning_on(editor), copy twin.app.table())
+      keys = match event {
+        :swap_rows => if twin.app.cursor.row == 0 { "J" } else { "K" }
+        :undo => "u"
+        :press_s => "S"
+        :another_writes => {
+          their_text = "version {at}"
+          write_file("rules.json", "version {at}")
+          continue
+        }
+        :disk_fills | :disk_empties => {
+          is_full = event == :disk_fills
+          set_disk_fault(if is_full { :full } else { :ok }, optional: true)
+          continue
+        }
+      }
+
+      twin.press(keys)
+      editor.type_text(keys)
+      wait(2s)
+      if event == :press_s and warning == :overwrite { their_text = none }
+      if their_text is not none { expect read_file("rules.json") == their_text }
+      if twin.app.table() != table or (event == :press_s and warning != :no_warning) {
+        is_saved = not is_full and their_text is none
+        expect (warning_on(editor) == :no_warning) == is_saved
+        if is_saved {
+          expect read_file("rules.json") == table_file.encode(twin.app.table())
+        }
+      } else {
+        expect warning_on(editor) == warning
+      }
+    }
   })
 }
 
