@@ -169,6 +169,12 @@ pub fn read_value(column: Column, text: Str) -> Int {
 }
 
 pub fn value_text(column: Column, value: Int) -> Text {
+  // What's printed is exactly this value.
+  claim match column.kind {
+    :number(places, _) => decimal.read(result, places) == value
+    :choice(names) => result == names[value]
+  }
+
   match column.kind {
     :number(places, _) => decimal.text(value, places)
     :choice(names) => names[value]

@@ -85,6 +85,7 @@ pub fn Review.findings(self) -> List<Finding> {
 
   claim every gap in @gaps { result.has(:gap(gap)) }
   claim if @has_more_gaps { result.has(:more_gaps) }
+  claim every merge in @merges { result.has(:merge(merge)) }
 
   var findings = @conflicts.map(conflict => Finding.conflict(conflict))
   for row, found in @reach {

@@ -3,12 +3,19 @@ import ./notation { cell_text, value_text }
 import ./review { Finding, Review }
 import ./rules { Cell, Column, Table, deciding_row, matches }
 
-pub fn case_text(columns: [Column], case: [Int]) -> Text {
-  if columns.is_empty() { return "any case" }
-  List
-    .filled_by(columns.size, at => "{columns[at].name} = {value_text(columns[at], case[at])}")
-    .join(", ")
+fn setting_text(column: Column, value: Int) -> Text {
+  "{column.name} = {value_text(column, value)}"
 }
+
+pub fn case_text(columns: [Column], case: [Int]) -> Text {
+  // No column is left out.
+  claim every at in 0..columns.size { result.contains(setting_text(columns[at], case[at])) }
+
+  if columns.is_empty() { return "any case" }
+  List.filled_by(columns.size, at => setting_text(columns[at], case[at])).join(", ")
+}
+
+fn example_text(columns: [Column], case: [Int]) -> Text { "Example: {case_text(columns, case)}." }
 
 // Describes the cases that these cells match, as in "Days > 30; Reason: late, unwanted".
 pub fn conditions_text(columns: [Column], cells: [Cell]) -> Text {
@@ -53,8 +60,16 @@ pub fn headline(table: Table, finding: Finding) -> Text {
 
 // Returns the sentences that back a finding up.
 pub fn evidence(table: Table, finding: Finding) -> List<Text> {
+  // The example that's printed is the one that was found.
+  claim match finding {
+    :conflict(conflict) => result[0] == example_text(table.columns, conflict.example)
+    :gap(gap) => result[0] == example_text(table.columns, gap.example)
+    :hidden(_, example) => result[0] == example_text(table.columns, example)
+    :more_gaps | :merge(_) => true
+  }
+
   if finding.example() is some(case) {
-    return ["Example: {case_text(table.columns, case)}.", decision_text(table, case)]
+    return [example_text(table.columns, case), decision_text(table, case)]
   }
 
   :merge(merge) = finding else return []
