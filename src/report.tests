@@ -1,4 +1,5 @@
 import ./helpers { Model, Rule, refunds }
+import ./samples { Sample }
 
 test "an export has the rules, an example of each, and the findings" {
   table = refunds(["<= 30 | * | * | refund", "> 20 | > 9.99 | * | deny", "5 | * | late | refund"])
@@ -62,5 +63,43 @@ test "each example, read back from its text, is decided by its row" (drawn: List
     first = model.first_fit(case.map(value => value else panic("it's a value")))
       else panic("no rule fits")
     expect row == "{first + 1}" and verdict == "{model.rules[first].verdict}"
+  }
+}
+
+// Returns the cells of each row of the table in a section.
+fn rows_in(section: Str) -> List<List<Text>> {
+  lines = section.lines().filter(line => line.starts_with("| "))
+  lines[2..].map(line => line[2..line.size - 2].split_text(" | ").map(cell => copy cell.trim()))
+}
+
+test "an export of any table has its rows, true examples and every finding" (seed: u64) {
+  sample = Sample(seed)
+  checked = Review(sample.table())
+  document = markdown(checked, "rules.json")
+  [_, rules_text, examples_text, findings_text] =
+    document.split_text("\n## ") else panic("it has three sections")
+
+  rows = rows_in(rules_text)
+  expect rows.size == sample.lines.size
+  for row, cells in rows {
+    line = sample.lines[row]
+    expect cells[0] == "{row + 1}" and cells[sample.headings.size + 1] == line.outcome
+    for at, heading in sample.headings {
+      expect heading.is_same_cell(cells[at + 1], line.cells[at])
+    }
+  }
+
+  examples = rows_in(examples_text)
+  expect examples.size == rows.size - findings_text.count("**Hidden:**")
+  for cells in examples {
+    case = cells[1..cells.size - 1]
+    for at, heading in sample.headings { expect heading.allows(case[at]) }
+    first = sample.first_fit(case) else panic("no row matches {case}")
+    expect cells[0] == "{first + 1}" and cells.last() == sample.lines[first].outcome
+  }
+
+  for finding in checked.findings() {
+    lines = [wording.headline(checked.table, finding)] + wording.evidence(checked.table, finding)
+    expect findings_text.contains(lines.join("\n  "))
   }
 }

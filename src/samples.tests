@@ -163,6 +163,11 @@ pub fn Sample.share_a_case(self, these: [Text], those: [Text]) -> Bool {
   }
 }
 
+// Whether two cells take in the same possible values.
+pub fn Heading.is_same_cell(self, one: Str, other: Str) -> Bool {
+  @probes.all(value => @fits(value, one) == @fits(value, other))
+}
+
 pub fn Sample.some_cases(self, seed: u64) -> List<List<Text>> {
   var rng = random.new(seed)
   List.filled_by(40, _ => @headings.map(heading => pick(edit rng, heading.probes)))

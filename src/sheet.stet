@@ -1,6 +1,7 @@
 // All that the screen needs to know about one version of the table. It's worked out once for each
 // edit, so that the time to draw doesn't depend on the table's size.
 import extra/tui
+import ./conflicts { Conflict }
 import ./notation
 import ./review { Finding, Review }
 import ./rules { Table }
@@ -20,8 +21,27 @@ pub type Sheet {
 }
   // The findings on the screen are never out of date.
   claim @findings == @review.findings()
+  // Nor are the rows' marks.
+  claim are_marks_of(@statuses, @review)
+
+spec fn is_in_conflict(found: [Conflict], row: Int) -> Bool {
+  any conflict in found { conflict.first == row or conflict.second == row }
+}
+
+// A hidden row is marked as that. Any other is marked just when it's either row of a conflict.
+spec fn are_marks_of(statuses: [Status], checked: Review) -> Bool {
+  statuses.size == checked.reach.size and every row, status in statuses {
+    match status {
+      :hidden => checked.reach[row] is :hidden(_)
+      :conflict => checked.reach[row] is :decides(_) and is_in_conflict(checked.conflicts, row)
+      :fine => checked.reach[row] is :decides(_) and not is_in_conflict(checked.conflicts, row)
+    }
+  }
+}
 
 fn statuses_of(checked: Review) -> List<Status> {
+  claim are_marks_of(result, checked)
+
   var statuses = List.filled(checked.table.rows.size, Status.fine)
   for conflict in checked.conflicts {
     statuses[conflict.first] = :conflict

@@ -2,7 +2,9 @@ import ./editor { Editor, down, escape, left, right }
 import ./helpers { refunds }
 import ./review { Review }
 import ./rules { Table }
+import ./samples { Sample }
 import ./table_file
+import ./wording
 
 fn flawed() -> Table {
   refunds(["<= 30 | * | * | refund", "30..60 | * | * | credit", "5 | * | late | refund"])
@@ -11,6 +13,7 @@ fn flawed() -> Table {
 test "the screen shows the rows, their faults and the first example" {
   editor = Editor(flawed())
   expect editor.shows("1 ▸<= 30 * * refund conflict") and editor.shows("3 5 * late refund hidden")
+  expect editor.shows("2 30..60 * * credit conflict")
   expect editor.shows("1 conflict, 1 hidden row, 1 gap")
   expect editor.shows("Example: Days = 30, Amount = 0.00, Reason = damaged.")
 }
@@ -21,6 +24,51 @@ test "choosing a finding shows its example, and marks its rows" {
   expect editor.shows("Example: Days = 5, Amount = 0.00, Reason = late.") and editor.shows("●3")
   editor.press(down)
   expect editor.shows("No row covers Days >= 61.") and not editor.shows("●")
+}
+
+const roomy = (320, 40)
+
+// Returns the text of each cell in a line of the grid. The first line has the titles.
+fn grid_line(editor: Editor, line: Size) -> List<Text> {
+  text = editor.screen.lines()[line + 1].replace("│", " ").replace("▸", " ")
+  text.split_text("  ").map(cell => copy cell.trim()).filter(cell => not cell.is_empty())
+}
+
+test "the grid shows each row as it was typed, with its mark" (seed: u64) {
+  sample = Sample(seed)
+  editor = Editor(sample.table(), roomy)
+  expect grid_line(editor, 0) == ["#"] + sample.headings.map(heading => heading.name) + ["Outcome"]
+  for row, line in sample.lines {
+    shown = grid_line(editor, row + 1)
+    expect shown[0] == "{row + 1}"
+    for at, heading in sample.headings {
+      expect heading.is_same_cell(shown[at + 1], line.cells[at])
+    }
+
+    is_hidden = editor.app.sheet.findings.any(found => found is :hidden(at, _) and at == row)
+    is_in_conflict = sample.lines.any(other => {
+      other.outcome != line.outcome and sample.share_a_case(other.cells, line.cells)
+    })
+
+    mark = if is_hidden { " hidden" } else if is_in_conflict { " conflict" } else { "" }
+    expect shown[sample.headings.size + 1..].join(" ") == "{line.outcome}{mark}"
+  }
+}
+
+test "each finding in turn is shown with its own example, and marks the rows it names" (seed: u64) {
+  table = Sample(seed).table()
+  var editor = Editor(table, roomy)
+  editor.press("\t")
+  for finding in Review(table).findings().first_items(12) {
+    headline = wording.headline(table, finding)
+    expect editor.shows("{wording.kind_name(finding)} {headline}")
+    expect wording.evidence(table, finding).all(line => editor.shows(line))
+    for row in 1..=table.rows.size {
+      expect editor.shows("●{row} ") == (not finding is :gap(_) and headline.contains(" {row} "))
+    }
+
+    editor.press(down)
+  }
 }
 
 test "a table with no faults says so" {
