@@ -1,6 +1,7 @@
 // The forms that the user fills in, and what their text means. Nothing reaches the table until a
 // whole form has been accepted.
 import unicode
+import ./meaning { is_read_as }
 import ./notation { Problem }
 import ./rules { Cell, Column, Places, Range, Row, Table }
 import ./sheet { outcome_title }
@@ -92,6 +93,11 @@ pub fn edit_row(table: Table, at: Size, first_field: Size) -> Form {
 }
 
 pub fn Form.row(self, columns: [Column]) -> Row {
+  claim if succeeds {
+    result.cells.size == columns.size
+      and every at, cell in result.cells { is_read_as(columns[at], @fields[at].text, cell) }
+  }
+
   var cells = List<Cell>()
   for at, column in columns {
     cells.push(@read(at, text => notation.read_cell(column, spell_out_choices(column, text))))

@@ -1,6 +1,7 @@
 // How cells, values and columns are written, on the screen, in the file and in an export.
 import decimal
 import unicode
+import ./meaning { is_in_written, is_read_as, number_in, passes }
 import ./rules { Cell, Column, End, Number, Places, Range }
 import ./values
 
@@ -41,6 +42,8 @@ fn is_digits(text: Str) -> Bool {
 
 // A number is refused, and never rounded, if it's finer than its column.
 fn read_number(written: Str, places: Places) -> Number {
+  claim if succeeds { number_in(written, places) == result }
+
   text = unicode.trim(written)
   if text.is_empty() { fail problem("a number is missing") }
 
@@ -64,6 +67,12 @@ fn number_text(number: Int, places: Places) -> Text {
 
 // Reads one end, such as "<= 30", into the range.
 fn read_comparison(written: Str, places: Places, edit range: Range) {
+  claim every value: Int {
+    if succeeds {
+      range.has(value) == ((old range).has(value) and passes(value, written, places))
+    }
+  }
+
   text = unicode.trim(written)
   is_low = text.starts_with(">")
   rest = text.strip_prefix(if is_low { ">" } else { "<" })
@@ -81,11 +90,25 @@ fn read_comparison(written: Str, places: Places, edit range: Range) {
 
 // Reads "5", "10..20", "< 5" or "> 10 and <= 20". The mark for anything has no ends.
 pub fn read_range(written: Str, places: Places) -> Range {
+  // The range has just the values that pass the comparisons as they were typed.
+  claim every value: Int {
+    if succeeds { result.has(value) == is_in_written(value, written, places) }
+  }
+
   text = unicode.trim(written)
   if is_anything(text) { return Range {} }
   if text.starts_with("<") or text.starts_with(">") {
     var range = Range {}
-    for part in text.lower_ascii().split_text("and") { read_comparison(part, places, edit range) }
+    lowered = text.lower_ascii()
+    parts = lowered.split_text("and")
+    for done, part in parts {
+      invariant every value: Int {
+        range.has(value) == every at in 0..done { passes(value, parts[at], places) }
+      }
+
+      read_comparison(part, places, edit range)
+    }
+
     return range
   }
 
@@ -124,10 +147,12 @@ fn read_choice(written: Str, names: [Text]) -> Size {
 
 // A cell that could never match is refused, since it's surely a slip.
 pub fn read_cell(column: Column, written: Str) -> Cell {
+  claim if succeeds { is_read_as(column, written, result) }
+
   text = unicode.trim(written)
   if is_anything(text) { return :anything }
   cell: Cell = match column.kind {
-    :number(places, _) => :range(read_range(text, places))
+    :number(places, _) => :range(read_range(written, places))
     :choice(names) => {
       var chosen = List<Int>()
       for part in text.split(',') { chosen.push_unique(read_choice(part, names)) }
@@ -158,6 +183,7 @@ pub fn cell_texts(columns: [Column], cells: [Cell]) -> List<Text> {
 // Reads one value of a case.
 pub fn read_value(column: Column, text: Str) -> Int {
   claim if succeeds { column.allows(result) }
+  claim if succeeds and column.kind is :number(places, _) { number_in(text, places) == result }
 
   value: Int = match column.kind {
     :number(places, _) => read_number(text, places)
@@ -199,6 +225,10 @@ pub fn read_places(text: Str) -> Places {
 
 // Reads the range that a number column allows.
 pub fn read_allowed(text: Str, places: Places) -> Range {
+  claim every value: Int {
+    if succeeds { result.has(value) == is_in_written(value, text, places) }
+  }
+
   range = read_range(text, places)
   if values.in_range(range) is none { fail problem("no value fits {unicode.trim(text)}") }
   range

@@ -1,4 +1,5 @@
 import ./rules { max_number }
+import ./samples { is_in_range, steps_text }
 
 const days = Column {
   name: "Days",
@@ -70,6 +71,43 @@ test "a column's choices are distinct names" {
 
 test "any range reads back with the same ends" (range: Range, places: Places) {
   expect read_range(range_text(range, places), places) == range
+}
+
+// Returns these numbers, their neighbors and the extremes.
+fn around(a: Number, b: Number) -> List<Int> {
+  [a - 1, a, a + 1, b - 1, b, b + 1, -max_number, max_number]
+}
+
+type Space = Int where 0 <= it <= 2
+
+test "any range that's typed is accepted, as the comparisons that were written" (
+  a: Number,
+  b: Number,
+  places: Places,
+  space: Space,
+) {
+  (low, high) = (steps_text(a, places), steps_text(b, places))
+  var ranges: List<Text> = [low, "{low}..{high}"]
+  for over in [">", ">="] {
+    for under in ["<", "<="] {
+      ranges.append(["{over} {low}", "{under} {high}"])
+      ranges.append(["{over} {low} and {under} {high}", "{under} {high} and {over} {low}"])
+    }
+  }
+
+  for written in ranges {
+    range = read_range(written.replace("..", " .. ").replace(" ", " ".repeat(space)), places)
+    for value in around(a, b) {
+      expect range.has(value) == is_in_range(steps_text(value, places), written)
+    }
+  }
+}
+
+test "any range is written as the comparisons that it makes" (range: Range, places: Places) {
+  written = range_text(range, places)
+  for value in around(range.low?.value else 0, range.high?.value else 0) {
+    expect is_in_range(steps_text(value, places), written) == range.has(value)
+  }
 }
 
 test "any text is a cell that reads back, or is refused" (text: Text) {

@@ -1,6 +1,7 @@
 // A table as JSON. Cells are kept as they're typed, so that people can read the file and compare
 // versions of it, and they're checked on the way in just as typed ones are.
 import json { Json }
+import ./meaning { is_read_as }
 import ./notation { Problem, problem }
 import ./rules { Column, Places, Row, Table }
 
@@ -62,6 +63,11 @@ fn read_column(saved: SavedColumn, others: [Column]) -> Column {
 }
 
 fn read_row(saved: SavedRow, columns: [Column]) -> Row {
+  claim if succeeds {
+    result.cells.size == saved.cells.size == columns.size
+      and every at, cell in result.cells { is_read_as(columns[at], saved.cells[at], cell) }
+  }
+
   if saved.cells.size != columns.size { fail problem("it needs one cell for each column") }
   var row = Row { cells: [], outcome: notation.read_outcome(saved.outcome) }
   for at, column in columns {
