@@ -1,5 +1,8 @@
+import random
 import ./editor { Editor, clear, down, right }
 import ./helpers { refunds }
+import ./rules { outcome }
+import ./samples { Heading, Sample, draw_heading, exact, steps_text }
 import ./table_file
 
 fn with_one_row() -> Editor { Editor(refunds(["< 30 | <= 9.50 | damaged, late | refund"])) }
@@ -57,4 +60,107 @@ test "rows keep their choices when the list changes" {
   expect reasons_after("broken, late, unwanted") == "broken, late"
   expect reasons_after("late, unwanted") == "change row 1 first: it uses damaged"
   expect reasons_after("late, unwanted, lost") == "change row 1 first: it uses damaged"
+}
+
+fn editor_at(sample: Sample, column: Size) -> Editor {
+  var editor = Editor(sample.table())
+  editor.press(right.repeat(column))
+  editor
+}
+
+fn redefine(edit editor: Editor, heading: Heading) {
+  places: Text = if heading.places is some(count) { "{clear}{count}{down}" } else { "" }
+  editor.press("e{down}{places}{clear}{heading.allowed}\r")
+}
+
+// Returns the values to try in a changed column, each with what it was before the change. A new
+// choice was nothing, and "" fits only a cell that takes anything.
+fn values_after(before: Heading, after: Heading) -> List<(Text, Text)> {
+  if after.places is some(places) {
+    near = before.probes.flat_map(value => List.filled_by(3, step => {
+      steps_text(after.count_of(value) + step - 1, places)
+    }))
+
+    return (near + after.probes).filter(value => after.allows(value)).map(value => (value, value))
+  }
+
+  List.filled_by(after.probes.size, at => {
+    name = after.probes[at]
+    if before.probes.has(name.lower_ascii()) { return (name, name.lower_ascii()) }
+    is_renamed = before.probes.size == after.probes.size
+      and not after.probes.any(other => other.lower_ascii() == before.probes[at])
+    (name, if is_renamed { before.probes[at] } else { "" })
+  })
+}
+
+// A cell can be kept if all that it names is still there, and some value fits it.
+fn can_keep(cell: Str, before: Heading, after: Heading) -> Bool {
+  values = values_after(before, after)
+  if cell == "*" { return true }
+  places = after.places
+    else return cell.split_text(", ").all(name => values.any(((_, was)) => was == name))
+  numbers = cell.replace("..", " ")
+    .words()
+    .filter(word => word.bytes.any(byte => byte.is_digit()))
+    .map(word => copy word)
+  numbers.all(number => exact(steps_text(after.count_of(number), places)) == exact(number))
+    and values.any(((value, _)) => before.fits(value, cell))
+}
+
+test "a changed column keeps each case's outcome, or is refused for a cell" (seed: u64) {
+  sample = Sample(seed)
+  var rng = random.new(seed)
+  for at, before in sample.headings {
+    var after = draw_heading(edit rng, before.name, before.places is not none)
+    if after.places is none and rng.chance(0.3) {
+      after = samples.choice_heading(after.name, after.probes.map(name => name.upper_ascii()))
+    }
+
+    var editor = editor_at(sample, at)
+    redefine(edit editor, after)
+    if sample.lines.find_where(line => not can_keep(line.cells[at], before, after)) is some(row) {
+      expect editor.shows("change row {row + 1} first") and editor.app.table() == sample.table()
+      continue
+    }
+
+    var changed = Sample { headings: sample.headings, lines: [] }
+    changed.headings[at] = after
+    expect editor.app.form is none and editor.app.table().columns == changed.table().columns
+    for (value, was) in values_after(before, after) {
+      for row, line in sample.lines {
+        expect editor.app.table().rows[row].cells[at].accepts(after.count_of(value))
+          == before.fits(was, line.cells[at])
+      }
+
+      for case in sample.some_cases(seed).first_items(5) {
+        var earlier = copy case, counts = sample.counts_of(case)
+        (earlier[at], counts[at]) = (was, after.count_of(value))
+        expect outcome(editor.app.table().rows, counts) == sample.outcome(earlier)
+      }
+    }
+  }
+}
+
+test "a new column changes no outcome, and a deleted one takes only its own cells" (seed: u64) {
+  sample = Sample(seed)
+  at = Size(random.new(seed).below(sample.headings.size))
+  var editor = editor_at(sample, at)
+  editor.press("nNew\r\r\r")
+  for case in sample.some_cases(seed) {
+    var counts = sample.counts_of(case)
+    counts.insert(at + 1, 7)
+    expect outcome(editor.app.table().rows, counts) == sample.outcome(case)
+  }
+
+  var rest = copy sample
+  _ = rest.headings.remove(at)
+  for edit line in rest.lines { _ = line.cells.remove(at) }
+  editor.press("uD")
+  expect editor.app.table() == rest.table()
+}
+
+test "an end that gets too long for more decimal places is refused" {
+  var editor = Editor(refunds(["< 100000000000000000 | * | * | refund"]))
+  editor.press("e{down}{clear}{each(1, 2, 18)}\r")
+  expect editor.shows("change row 1 first: 100000000000000000 is too large")
 }

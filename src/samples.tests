@@ -157,10 +157,23 @@ pub fn Sample.first_fit(self, case: [Text]) -> Size? {
   @lines.find_where(line => @fits(case, line.cells))
 }
 
+pub fn Sample.outcome(self, case: [Text]) -> Text? { @lines[try @first_fit(case)].outcome }
+
+pub fn Sample.counts_of(self, case: [Text]) -> List<Int> {
+  List.filled_by(case.size, at => @headings[at].count_of(case[at]))
+}
+
 pub fn Sample.share_a_case(self, these: [Text], those: [Text]) -> Bool {
   every at, heading in @headings {
     heading.probes.any(value => heading.fits(value, these[at]) and heading.fits(value, those[at]))
   }
+}
+
+// Returns a value as the program counts it. A number that's too fine is rounded down.
+pub fn Heading.count_of(self, value: Str) -> Int {
+  places = @places else return @probes.find_where(name => name == value) else panic("it's a choice")
+  (steps, step) = (exact(value), i128(Int(10).pow(finest_places - places)))
+  Int(steps / step) - if steps % step < 0 { 1 } else { 0 }
 }
 
 // Whether two cells take in the same possible values.
