@@ -1,9 +1,16 @@
 // Adds, removes and redefines a table's columns, and carries the rows' cells along.
-import ./notation { cell_text, is_same_name, problem }
-import ./rules { Cell, Column, Table }
+import ./meaning { is_same_number }
+import ./notation { are_distinct, cell_text, is_same_name, problem }
+import ./rules { Cell, Column, End, Places, Range, Table, outcome }
 
 // Every row accepts anything in a new column, so no outcome changes.
 pub fn add(edit table: Table, at: Size, take column: Column) {
+  claim every case: List<Int> {
+    if at < case.size {
+      outcome(table.rows, case) == outcome(old table.rows, case.without(at))
+    }
+  }
+
   table.columns.insert(at, column)
   for edit row in table.rows { row.cells.insert(at, :anything) }
 }
@@ -11,6 +18,32 @@ pub fn add(edit table: Table, at: Size, take column: Column) {
 pub fn remove(edit table: Table, at: Size) {
   _ = table.columns.remove(at)
   for edit row in table.rows { _ = row.cells.remove(at) }
+}
+
+spec fn has_name(names: [Text], name: Text) -> Bool {
+  any other in names { is_same_name(other, name) }
+}
+
+// A choice is known by its name, unless a new name has replaced it in a list of the same length.
+spec fn is_same_choice(before: [Text], was: Int, after: [Text], now: Int) -> Bool {
+  0 <= was < before.size
+    and 0 <= now < after.size
+    and (is_same_name(before[was], after[now])
+      or (was == now
+        and before.size == after.size
+        and not has_name(after, before[was])
+        and not has_name(before, after[now])))
+}
+
+// Whether a value from before a column changed and one from after it stand for the same thing.
+pub spec fn is_same_value(before: Column, was: Int, after: Column, now: Int) -> Bool {
+  match (before.kind, after.kind) {
+    (:number(from, _), :number(to, _)) => is_same_number(was, from, now, to)
+    (:choice(old_names), :choice(new_names)) => are_distinct(old_names)
+      and are_distinct(new_names)
+      and is_same_choice(old_names, was, new_names, now)
+    else => false
+  }
 }
 
 // Finds a choice in a changed list. One that's gone was renamed if a new name has taken its place
@@ -24,24 +57,64 @@ fn new_position(choice: Size, before: [Text], after: [Text]) -> Size? {
   choice
 }
 
-fn carry_cell(cell: Cell, before: Column, after: Column) -> Cell {
-  (:one_of(chosen), :choice(old_names), :choice(new_names)) = (cell, before.kind, after.kind) else {
-    // A range goes through its text, so its ends keep their values when the decimal places change.
-    return notation.read_cell(after, cell_text(before, cell))
+fn carry_choices(chosen: [Int], before: [Text], after: [Text]) -> List<Int> {
+  claim every was: Int, now: Int {
+    if succeeds
+        and are_distinct(before)
+        and are_distinct(after)
+        and is_same_choice(before, was, after, now) {
+      result.has(now) == chosen.has(was)
+    }
   }
 
   var carried = List<Int>()
   for choice in chosen {
-    carried.push(
-      new_position(choice, old_names, new_names) else fail problem("it uses {old_names[choice]}")
-    )
+    carried.push(new_position(choice, before, after) else fail problem("it uses {before[choice]}"))
   }
 
-  :one_of(carried.sorted())
+  carried.sorted()
+}
+
+fn carry_end(end: End?, from: Places, to: Places) -> End? {
+  kept = try end
+  End { ..kept, value: notation.rescale(kept.value, from, to) }
+}
+
+spec fn means_the_same(cell: Cell, before: Column, carried: Cell, after: Column) -> Bool {
+  every was: Int, now: Int {
+    if is_same_value(before, was, after, now) { carried.accepts(now) == cell.accepts(was) }
+  }
+}
+
+fn carry_cell(cell: Cell, before: Column, after: Column) -> Cell {
+  claim if succeeds { means_the_same(cell, before, result, after) }
+
+  match (cell, before.kind, after.kind) {
+    (:anything, _, _) => :anything
+    (:one_of(chosen), :choice(old_names), :choice(new_names)) => {
+      :one_of(carry_choices(chosen, old_names, new_names))
+    }
+    (:range(range), :number(from, _), :number(to, _)) => {
+      low = carry_end(range.low, from, to)
+      carried = Cell.range(Range { low, high: carry_end(range.high, from, to) })
+      notation.check_fits(after, carried, cell_text(before, cell))
+      carried
+    }
+    else => panic("a column keeps its kind, and its cells are of that kind")
+  }
 }
 
 // Fails if any row's cell can't keep its meaning.
 pub fn redefined(table: Table, at: Size, column: Column) -> Table {
+  claim if succeeds { result.columns == table.columns.with_item_at(at, column) }
+
+  // Every case that can still be stated keeps its outcome, and one that had none still has none.
+  claim every case: List<Int>, now: Int {
+    if succeeds and at < case.size and is_same_value(table.columns[at], case[at], column, now) {
+      outcome(result.rows, case.with_item_at(at, now)) == outcome(table.rows, case)
+    }
+  }
+
   var changed = copy table
   changed.columns[at] = column
   for index, row in table.rows {

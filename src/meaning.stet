@@ -42,3 +42,8 @@ pub spec fn is_read_as(column: Column, written: Str, cell: Cell) -> Bool {
   :number(places, _) = column.kind else return true
   every value: Int { cell.accepts(value) == is_in_written(value, written, places) }
 }
+
+// Whether two counts, in columns with these decimal places, are the same number.
+pub spec fn is_same_number(count: Int, places: Int, other: Int, other_places: Int) -> Bool {
+  count * pow10(other_places - places) == other * pow10(places - other_places)
+}

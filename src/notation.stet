@@ -1,7 +1,7 @@
 // How cells, values and columns are written, on the screen, in the file and in an export.
 import decimal
 import unicode
-import ./meaning { is_in_written, is_read_as, number_in, passes }
+import ./meaning { is_in_written, is_read_as, is_same_number, number_in, passes }
 import ./rules { Cell, Column, End, Number, Places, Range }
 import ./values
 
@@ -25,6 +25,14 @@ fn read_name(text: Str, what: Str) -> Text {
 
 pub fn is_same_name(a: Str, b: Str) -> Bool { a == b or unicode.name_key(a) == unicode.name_key(b) }
 
+pub spec fn are_distinct(names: [Text]) -> Bool {
+  every i in 0..names.size {
+    every j in 0..names.size {
+      i == j or unicode.name_key(names[i]) != unicode.name_key(names[j])
+    }
+  }
+}
+
 pub fn read_outcome(text: Str) -> Text { read_name(text, "the outcome") }
 
 pub fn read_column_name(text: Str, others: [Column]) -> Text {
@@ -40,6 +48,13 @@ fn is_digits(text: Str) -> Bool {
   not text.is_empty() and text.bytes.all(byte => byte.is_digit())
 }
 
+fn too_fine(number: Str, places: Places) -> Problem {
+  if places == 0 { return problem("{number} isn't a whole number") }
+  problem("{number} has more than {places.with_noun("decimal place", "decimal places")}")
+}
+
+fn too_large(number: Str) -> Problem { problem("{number} is too large") }
+
 // A number is refused, and never rounded, if it's finer than its column.
 fn read_number(written: Str, places: Places) -> Number {
   claim if succeeds { number_in(written, places) == result }
@@ -52,12 +67,23 @@ fn read_number(written: Str, places: Places) -> Number {
   fraction = after_point else "0"
   if not (is_digits(whole) and is_digits(fraction)) { fail problem("\"{text}\" isn't a number") }
   if fraction.size > places and fraction.bytes[places..].any(digit => digit != '0') {
-    if places == 0 { fail problem("{text} isn't a whole number") }
-    fail problem("{text} has more than {places.with_noun("decimal place", "decimal places")}")
+    fail too_fine(text, places)
   }
 
-  steps = decimal.read(text, places) else fail problem("{text} is too large")
-  Number.of(steps) else fail problem("{text} is too large")
+  steps = decimal.read(text, places) else fail too_large(text)
+  Number.of(steps) else fail too_large(text)
+}
+
+// Counts the same number in other steps, or refuses it as `read_number` would.
+pub fn rescale(number: Number, from: Places, to: Places) -> Number {
+  claim if succeeds { is_same_number(number, from, result, to) }
+
+  if decimal.from_digits(number, -from, to) is some(steps) and Number.of(steps) is some(same) {
+    return same
+  }
+
+  text = number_text(number, from)
+  fail if to < from { too_fine(text, to) } else { too_large(text) }
 }
 
 fn number_text(number: Int, places: Places) -> Text {
@@ -146,6 +172,12 @@ fn read_choice(written: Str, names: [Text]) -> Size {
 }
 
 // A cell that could never match is refused, since it's surely a slip.
+pub fn check_fits(column: Column, cell: Cell, text: Str) {
+  if values.accepted_by(column, cell) is none {
+    fail problem("no value fits {text}, since the column takes {kind_text(column)}")
+  }
+}
+
 pub fn read_cell(column: Column, written: Str) -> Cell {
   claim if succeeds { is_read_as(column, written, result) }
 
@@ -160,10 +192,7 @@ pub fn read_cell(column: Column, written: Str) -> Cell {
     }
   }
 
-  if values.accepted_by(column, cell) is none {
-    fail problem("no value fits {text}, since the column takes {kind_text(column)}")
-  }
-
+  check_fits(column, cell, text)
   cell
 }
 
@@ -236,8 +265,12 @@ pub fn read_allowed(text: Str, places: Places) -> Range {
 
 // Reads the list that a choice column offers.
 pub fn read_choice_names(text: Str) -> List<Text> {
+  claim if succeeds { are_distinct(result) }
+
   var names = List<Text>(), keys = Set<Text>()
   for part in text.split(',') {
+    invariant are_distinct(names) and every name in names { keys.has(unicode.name_key(name)) }
+
     name = read_name(part, "a choice")
     if name == anything_mark {
       fail problem("{anything_mark} means anything, so it's not a choice")
