@@ -27,8 +27,8 @@
   outcome, and its conflicts are too.
 - An example uses the first choice that fits, and the number nearest to zero in the part that was found.
 - Each gap is described as widely as it can be, so two gaps may share cases.
-- A merge is offered when one row can match exactly the cases of two, and neither is hidden. The new
-  row takes the earlier one's place.
+- A merge is offered when one row can match exactly the cases of two, neither is hidden and no
+  outcome would change. The new row takes the earlier one's place.
 - A new row goes below the cursor, and a row for a gap goes last.
 - A change to a column is refused if a row's cell couldn't be kept. A choice is renamed by changing it
   in its place, in a list of the same length. A column can't change between numbers and choices.

@@ -29,6 +29,18 @@ pub type App {
     @revision > old @revision
       or (@revision == old @revision and @sheet.review.table == old @sheet.review.table)
   }
+  // Each change adds the table from before it to the history, and nothing else touches that.
+  claim every method except [undo, redo, show_table] {
+    if @sheet.review.table == old @sheet.review.table {
+      @past == old @past
+    } else {
+      is_pushed(old @past, old @sheet.review.table, @past)
+    }
+  }
+
+spec fn is_pushed(before: [Version], table: Table, after: [Version]) -> Bool {
+  after.last() is some(last) and last.table.value == table and after[..after.size - 1] == before
+}
 
 pub spec fn counts_changes(before: App, after: App) -> Bool {
   after.revision > before.revision
@@ -80,6 +92,11 @@ fn App.change(edit self, take table: Table, cursor: Cursor, change: Str) {
 }
 
 pub fn App.undo(edit self) {
+  // It brings back the latest table in the history, and keeps this one for a redo.
+  claim (old @past).is_empty()
+    or (is_pushed(@past, @sheet.review.table, old @past)
+      and is_pushed(old @future, old @sheet.review.table, @future))
+
   earlier = @past.pop() else {
     @notice = "There's nothing to undo."
     return
@@ -91,6 +108,10 @@ pub fn App.undo(edit self) {
 }
 
 pub fn App.redo(edit self) {
+  claim (old @future).is_empty()
+    or (is_pushed(@future, @sheet.review.table, old @future)
+      and is_pushed(old @past, old @sheet.review.table, @past))
+
   later = @future.pop() else {
     @notice = "There's nothing to redo."
     return
@@ -213,7 +234,8 @@ pub fn App.start_filling_gap(edit self, take cells: List<Cell>) {
 pub fn App.accept_merge(edit self, merge: Merge) {
   require @sheet.review.merges.has(merge)
 
-  // No case's outcome changes.
+  // The merge is made, and no case's outcome changes.
+  claim @sheet.review.table.rows == merges.rows_after(old @sheet.review.table.rows, merge)
   claim @sheet.review.table.columns == old @sheet.review.table.columns
   claim every case: List<Int> {
     if is_case(@sheet.review.table.columns, case) {

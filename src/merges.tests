@@ -1,4 +1,4 @@
-import ./helpers { Model, Rule, all_cases, refunds }
+import ./helpers { Colors, Condition, Model, Rule, Verdict, all_cases, refunds }
 import ./reach { find_reach }
 
 fn offers(table: Table) -> List<Merge> { find_merges(table, find_reach(table)) }
@@ -57,4 +57,61 @@ test "no merge that's offered changes what the model gives any case" (drawn: Lis
 test "neighbors that differ in their choices alone can be merged" (rule: Rule) {
   model = Model([Rule { ..rule, color: :red }, Rule { ..rule, color: :blue }])
   expect offers(model.table).size == model.rules.size / 2
+}
+
+// Whether the narrowest row that matches all the cases of these two would match no other.
+fn make_one_row(a: Rule, b: Rule) -> Bool {
+  cases = all_cases()
+  theirs = cases.filter(case => a.fits(case) or b.fits(case))
+  seen = List.filled_by(3, at => Set.of(theirs.map(case => case[at])))
+  spanned = cases.count(
+    case => seen[1].has(case[1]) and [0, 2].all(at => {
+      seen[at].any(value => value <= case[at]) and seen[at].any(value => value >= case[at])
+    })
+  )
+
+  spanned == theirs.size
+}
+
+fn can_merge(model: Model, first: Size, second: Size) -> Bool {
+  (a, b) = (model.rules[first], model.rules[second])
+  deciders = all_cases().filter_map(case => model.first_fit(case))
+  deciders.has(first)
+    and deciders.has(second)
+    and a.verdict == b.verdict
+    and make_one_row(a, b)
+    and all_cases().all(case => {
+      row = model.first_fit(case) else return true
+      row <= first or not b.fits(case) or model.rules[row].verdict == b.verdict
+    })
+}
+
+// Rules that are drawn apart can seldom be merged, so each of these changes one thing in the last.
+type Variation = count(Condition) | color(Colors) | weight(Condition) | verdict(Verdict)
+
+test "the merges that are offered are those that trying every case finds" (
+  start: Rule,
+  variations: List<(Variation, Bool)>,
+) {
+  var rule = start, drawn: List<Rule> = [start]
+  for (variation, is_kept) in variations.first_items(10) {
+    match variation {
+      :count(count) => rule.count = count
+      :color(color) => rule.color = color
+      :weight(weight) => rule.weight = weight
+      :verdict(verdict) => rule.verdict = verdict
+    }
+
+    if is_kept { drawn.push(rule) }
+  }
+
+  model = Model(drawn)
+  var pairs = List<(Size, Size)>()
+  for first in 0..model.rules.size {
+    for second in first + 1..model.rules.size {
+      if can_merge(model, first, second) { pairs.push((first, second)) }
+    }
+  }
+
+  expect offers(model.table).map(merge => (merge.first, merge.second)) == pairs
 }
