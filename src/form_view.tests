@@ -1,6 +1,8 @@
 import ./editor { Editor, clear, down, escape, right, up }
 import ./helpers { refunds }
 import ./rules
+import ./samples { Line, Sample }
+import ./wording
 
 const one_row = ["<= 30 | * | * | refund"]
 
@@ -75,4 +77,54 @@ test "a case can be tried before there are rows, and changes nothing" {
   var editor = Editor(refunds([]))
   editor.press("t5\r\r\r")
   expect editor.app.form is none and editor.app.revision == 0
+}
+
+test "typing a drawn table's rows gives the table that its file does" (seed: u64) {
+  sample = Sample(seed)
+  var editor = Editor(Sample { ..sample, lines: [] }.table())
+  for line in sample.lines { editor.press("a{line.cells.join("\r")}\r{line.outcome}\r") }
+  expect editor.app.table() == sample.table()
+}
+
+test "a form that's accepted as it opened changes no row or column" (seed: u64) {
+  sample = Sample(seed)
+  var editor = Editor(sample.table())
+  editor.press("\r\r{down}".repeat(sample.lines.size) + "e\r{right}".repeat(sample.headings.size))
+  expect editor.app.form is none and editor.app.revision == 0
+}
+
+test "a case that's tried gets the first row that fits it, and names the others" (seed: u64) {
+  sample = Sample(seed)
+  var editor = Editor(sample.table(), (80, 40))
+  for case in sample.some_cases(seed).first_items(3) {
+    editor.press("t{case.join("\r")}")
+    match sample.first_fit(case) {
+      some(row) => expect editor.shows(
+        "Row {row + 1} matches it first, so it gets \"{sample.lines[row].outcome}\""
+      )
+      none => expect editor.shows("No row matches it")
+    }
+
+    typed = editor.app.form?.case(editor.app.table().columns) else panic("the form is open")
+    expect typed == sample.counts_of(case)
+    answer = wording.trial(editor.app.table(), typed).join(" ")
+    for row, line in sample.lines {
+      expect answer.lower_ascii().contains("row {row + 1} ") == sample.fits(case, line.cells)
+    }
+
+    editor.press(escape)
+  }
+}
+
+test "filling a gap gives an outcome to just the cases that it described" (seed: u64) {
+  sample = Sample(seed)
+  table = sample.table()
+  var editor = Editor(table)
+  at = editor.app.sheet.findings.find_where(finding => finding is :gap(_)) else return
+  headline = wording.headline(table, editor.app.sheet.findings[at])
+  cells = sample.read_conditions(headline.trim_prefix("No row covers ").trim_suffix("."))
+  editor.press("\t{down.repeat(at)}\rask\r")
+  var filled = copy sample
+  filled.lines.push(Line { cells, outcome: "ask" })
+  expect editor.app.table() == filled.table()
 }
