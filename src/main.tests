@@ -45,6 +45,13 @@ test "a file that isn't a table is refused, and left alone" {
   expect Log.lines.any(line => line.contains("doesn't hold a valid table"))
 }
 
+test "a file that can't be read isn't taken for a new table" {
+  Fs.files["rules.json"] = table_file.encode(refunds([])).into_bytes()
+  Fs.denied = ["rules.json"]
+  Stdin.after(1s, "q")
+  expect main() == 1 and Log.lines.any(line => line.contains("can't read the table"))
+}
+
 test "looking at a table doesn't write its file" {
   run_as_written()
   Stdin.after(1s, "q")

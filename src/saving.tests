@@ -242,3 +242,18 @@ test "an export replaces neither the table nor another document" with scenarios 
     expect read_file("rules.json") == saved(three_rows) and read_file("notes.md") == "my notes"
   })
 }
+
+test "an export replaces an empty file, but not one that only quotes an export" with scenarios {
+  scenarios.run(main.main, autostart: false, () => {
+    write_file("rules.json", saved(three_rows))
+    notes = "my notes\n{report.marker}\n"
+    write_file("rules.json.md", notes)
+    editor = open_editor()
+    press(editor, "x", "Not exported")
+    expect read_file("rules.json.md") == notes
+
+    write_file("rules.json.md", "")
+    press(editor, "x", "Exported to")
+    expect read_file("rules.json.md") == report.markdown(Review(refunds(three_rows)), "rules.json")
+  })
+}

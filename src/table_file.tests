@@ -1,4 +1,7 @@
 import ./helpers { Model, Rule, refunds }
+import ./rules
+import ./samples { Sample }
+import ./values
 
 const saved_refunds = """
   \{
@@ -27,6 +30,29 @@ test "the file has a line for each column and row" {
 test "a table reads back as it was" (drawn: List<Rule>) {
   table = Model(drawn).table
   expect decode(encode(table)) == table
+}
+
+test "a table of any columns reads back" (seed: u64) {
+  table = Sample(seed).table()
+  expect decode(encode(table)) == table
+}
+
+test "any decimal places and range read back" (places: Places, range: rules.Range) {
+  table = Table {
+    columns: [Column { name: "Amount", kind: :number(places, range) }],
+    rows: [
+      Row {
+        cells: [if range == rules.Range {} { :anything } else { :range(range) }],
+        outcome: "pay",
+      },
+    ],
+  }
+
+  if values.in_range(range) is none {
+    expect decode(encode(table)) fails Problem { .. }
+  } else {
+    expect decode(encode(table)) == table
+  }
 }
 
 test "any names that can be typed read back" (typed: Text) {

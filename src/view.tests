@@ -1,4 +1,5 @@
-import ./editor { Editor, down, escape, left, right }
+import random
+import ./editor { Editor, clear, down, escape, left, right }
 import ./helpers { refunds }
 import ./review { Review }
 import ./rules { Table }
@@ -53,6 +54,43 @@ test "the grid shows each row as it was typed, with its mark" (seed: u64) {
     mark = if is_hidden { " hidden" } else if is_in_conflict { " conflict" } else { "" }
     expect shown[sample.headings.size + 1..].join(" ") == "{line.outcome}{mark}"
   }
+}
+
+test "a grid that's scrolled sideways keeps each cell under its title" (seed: u64) {
+  sample = Sample(seed)
+  var editor = Editor(sample.table(), (50, 40))
+  editor.press(right.repeat(sample.headings.size - 1))
+  for place, title in grid_line(editor, 0) {
+    at = sample.headings.find_where(heading => heading.name == title) else continue
+    for row, line in sample.lines {
+      expect sample.headings[at].is_same_cell(grid_line(editor, row + 1)[place], line.cells[at])
+    }
+  }
+}
+
+test "deleting, copying, moving and editing act on the cursor's row alone" (seed: u64) {
+  sample = Sample(seed)
+  at = Size(random.new(seed).below(sample.lines.size))
+  var editor = Editor(sample.table()), changed = copy sample
+  editor.press(down.repeat(at))
+  key = each("d", "y", "J", "K", "\r")
+  editor.press(key)
+  to_outcome = down.repeat(sample.headings.size)
+  match key {
+    "d" => _ = changed.lines.remove(at)
+    "J" => changed.lines.swap(at, min(at + 1, sample.lines.size - 1))
+    "K" => changed.lines.swap(at, max(at - 1, 0))
+    "y" => {
+      editor.press("{to_outcome}\r")
+      changed.lines.insert(at + 1, sample.lines[at])
+    }
+    else => {
+      editor.press("{to_outcome}{clear}ask\r")
+      changed.lines[at].outcome = "ask"
+    }
+  }
+
+  expect editor.app.table() == changed.table()
 }
 
 test "each finding in turn is shown with its own example, and marks the rows it names" (seed: u64) {

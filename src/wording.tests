@@ -146,3 +146,12 @@ test "a merge's printed conditions take in just what its two rows do" (seed: u64
     }
   }
 }
+
+test "the summary counts the findings that are listed" (seed: u64) {
+  sample = Sample(seed)
+  counts = summary(Review(sample.table())).words().filter_map(word => word.to_int())
+  listed = ["Conflict", "Hidden", "Gap"].map(kind => printed(sample, kind))
+  expect counts == listed.map(found => {
+    Int(found.count(one => not one.headline.starts_with("There are more gaps")))
+  })
+}
