@@ -23,7 +23,11 @@ fn read_name(text: Str, what: Str) -> Text {
   name
 }
 
-pub fn is_same_name(a: Str, b: Str) -> Bool { a == b or unicode.name_key(a) == unicode.name_key(b) }
+pub fn is_same_name(a: Str, b: Str) -> Bool {
+  claim result == (unicode.name_key(a) == unicode.name_key(b))
+
+  a == b or unicode.name_key(a) == unicode.name_key(b)
+}
 
 pub spec fn are_distinct(names: [Text]) -> Bool {
   every i in 0..names.size {

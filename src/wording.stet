@@ -4,6 +4,8 @@ import ./review { Finding, Review }
 import ./rules { Cell, Column, Table, deciding_row, matches }
 
 fn setting_text(column: Column, value: Int) -> Text {
+  claim result.starts_with(column.name) and result.ends_with(value_text(column, value))
+
   "{column.name} = {value_text(column, value)}"
 }
 
@@ -15,7 +17,11 @@ pub fn case_text(columns: [Column], case: [Int]) -> Text {
   List.filled_by(columns.size, at => setting_text(columns[at], case[at])).join(", ")
 }
 
-fn example_text(columns: [Column], case: [Int]) -> Text { "Example: {case_text(columns, case)}." }
+fn example_text(columns: [Column], case: [Int]) -> Text {
+  claim result.contains(case_text(columns, case))
+
+  "Example: {case_text(columns, case)}."
+}
 
 // Describes the cases that these cells match, as in "Days > 30; Reason: late, unwanted".
 pub fn conditions_text(columns: [Column], cells: [Cell]) -> Text {
