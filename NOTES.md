@@ -6,6 +6,8 @@
   different outcomes are still reported, even if the later one is a catch-all that was meant.
 - **Which numbers lie between two ranges?** Each number column says how many decimal places it has.
   So `<= 30` and `>= 31` leave no gap in whole days, and leave 30.01 to 30.99 in money.
+- **Should overwriting have a key of its own?** `S` both tries a failed save again and overwrites
+  another program's change. A quick second press is ignored, but a key that's held down isn't.
 
 ## Rules that must always hold
 1. Every conflict that I'm shown comes with a case that really matches both rows, and none is missed.
@@ -16,6 +18,8 @@
 5. A merge is offered only when no case's outcome would change.
 6. What I'm shown is about the table as it is now, after every edit and every undo.
 7. I don't lose work: an edit is saved or I'm told that it isn't, and nobody else's file is overwritten.
+8. A change to a column's decimal places, range or choices keeps the outcome of every case that's
+   still possible.
 
 ## Other rules
 - A number has at most 18 digits, counting its column's decimal places. One that's larger, or finer

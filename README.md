@@ -55,24 +55,61 @@ one possible value for each column, and only those are checked for gaps.
 
 ## What's proved
 
-For every table, if the check finishes (the claims are gathered in src/review.stet):
+The proofs cover every table, for work that finishes. That it finishes without a panic isn't proved.
+They take the meaning of a table from src/rules.stet and of a typed range from src/meaning.stet, and
+assume that Stet's own libraries keep their claims.
 
+**Findings** (src/review.stet, src/sheet.stet, src/wording.stet)
 - Each conflict's example matches both rows, and their outcomes differ. Every such pair is listed.
 - No row matches a gap's example, or any other case that the gap describes. Every uncovered case is
   in a listed gap, unless 100 are listed and the list says that there are more.
 - A row is called hidden exactly when it decides no case. Every other row decides its example.
-- A range's ends are compared as `<`, `<=`, `>` or `>=`, just as they're stored. Reading them from
-  what you typed is only tested.
+- A row is marked "conflict" exactly when it's either row of a conflict and isn't hidden.
+- The findings and the marks are those of the table that the editor holds. Drawing them is only tested.
+- The text of a finding's example has every column, with exactly the value that was found. The rest
+  of the wording, such as a gap's conditions, is only tested.
+
+**Ranges** (src/notation.stet)
+- A range that's accepted, from a form or from the file, takes in just the values that pass the
+  comparisons that were written, and no number is rounded. That a valid range is accepted is only
+  tested, as are writing a range out and reading a cell of choices.
+
+**Changes** (src/merges.stet, src/columns.stet, src/app.stet)
 - A merge that's offered or made changes no case's outcome, and gives none to a case that had none.
-- The list of findings is that of the table that the editor holds.
+  That every safe merge is offered is only tested.
+- A new column changes no outcome. After a change to a column's decimal places, range or choices,
+  every case that's still possible has the outcome that it had, or still has none. Which changes are
+  refused, what a newly added choice matches, and passing the form's column on are only tested.
+- Every change of the table enters the history. Undo brings back the table from before it, and redo
+  the one that was undone.
+
+**Saving** (src/main.stet, src/files.stet)
+- After every key, the table that the editor holds is the one that it last read or wrote, or else it
+  has a warning to show. That the file's text reads back as the same table is only tested.
+- A save goes ahead only if the file still holds what this run last read or wrote. The one exception
+  is `S`, after a save has found another's change. Its wait for the warning to be read is only tested.
+- Nothing but a save or an export writes a file.
+
+## What's checked at run time
+
+The file is compared with what was last read or written just before each save. Two copies of this
+editor take turns, but a write by another program in the instant after that check could be lost.
+An export looks at the file that it would replace in the same way. Each cell is checked as it's
+typed or read, and is refused if no value fits it.
 
 ## What's only tested
 
-Reading and writing cells, the wording of findings and examples, the screen and its keys, changes to
-columns, undo, the export, and that a safe merge does get offered. So is saving, including a power
-cut, a full disk and two editors on one file. The checks are also compared with a model that tries
-every case of small tables. That the checks finish without a panic isn't proved.
+Besides what's named above: the screen and its keys, edits to rows, deleting a column, trying a case,
+the export and what it may replace, and saving or printing the table on the way out.
+
+- The checks are compared with a model that tries every case of small tables.
+- On drawn tables of up to eight columns, the findings, the grid and the export are read back from
+  their text and checked against the rows as they were typed.
+- The whole program runs on a simulated machine, with every kind of change, a power cut, a full disk,
+  failed syncs, another program's writes and two editors on one file.
+
+## Limits
 
 The checks run at each edit, and the screen waits for them. A table of 1,000 rows and 10 columns took
 0.2 seconds. The time grows with the square of the rows, and can grow much faster with dozens of
-columns.
+columns. An example that's too long for its panel ends in `…`, and the export has all of it.
