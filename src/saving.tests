@@ -127,6 +127,18 @@ test "S after a failed save tells of another's change, and doesn't overwrite it"
   })
 }
 
+test "holding S down to try again doesn't overwrite another's change" with scenarios {
+  scenarios.run(main.main, autostart: false, () => {
+    editor = failed_and_overtaken()
+    for _ in 0..30 {
+      editor.type_text("S")
+      wait(50ms)
+    }
+
+    expect read_file("rules.json") == theirs
+  })
+}
+
 test "leaving overwrites nobody's change, and prints the table" with scenarios {
   scenarios.run(main.main, autostart: false, () => {
     editor = failed_and_overtaken()
