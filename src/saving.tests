@@ -166,49 +166,64 @@ test "leaving saves the table if the disk works again" with scenarios {
   })
 }
 
-type Event = swap_rows | undo | press_s | another_writes | disk_fills | disk_empties
-type Events = List<Event> where it.size <= 12
+type Action =
+  | swap_rows
+  | undo
+  | do_as_told(is_held: Bool)  // press the key that the warning names
+
+type DiskState = working | full
+
+// What happens to the file and the disk, and what I do next.
+data Turn { has_another_written: Bool, disk: DiskState, action: Action }
+type Turns = List<Turn> where 6 <= it.size <= 12
 type Warning = no_warning | try_again | overwrite
 
 fn warning_on(editor: HostProcess) -> Warning {
   text = screen(editor)
-  if text.contains("Press S to overwrite") { return :overwrite }
+  if text.contains("to overwrite it") { return :overwrite }
   if text.contains("Not saved") { :try_again } else { :no_warning }
 }
 
+fn key_named_on(editor: HostProcess) -> Text {
+  (screen(editor).cut_text("Press ").1 else "S").first_bytes(1)
+}
+
 test "whatever happens, my work is saved or I'm told, and theirs goes only if I say so" (
-  events: Events,
+  turns: Turns,
 ) with scenarios {
   scenarios.run(main.main, autostart: false, () => {
     write_file("rules.json", saved(three_rows))
     editor = open_editor()
-    var twin = Editor(refunds(three_rows)), is_full = false
+    var twin = Editor(refunds(three_rows))
     var their_text: Text? = none  // what another program wrote, until I choose to overwrite it
-    for at, event in events {
+    for at, turn in turns {
+      set_disk_fault(:ok)
+      if turn.has_another_written {
+        their_text = "version {at}"
+        write_file("rules.json", "version {at}")
+      }
+
+      if turn.disk == :full { set_disk_fault(:full, optional: true) }
+
       (warning, table) = (warning_on(editor), copy twin.app.table())
-      keys = match event {
+      keys: Text = match turn.action {
         :swap_rows => if twin.app.cursor.row == 0 { "J" } else { "K" }
         :undo => "u"
-        :press_s => "S"
-        :another_writes => {
-          their_text = "version {at}"
-          write_file("rules.json", "version {at}")
-          continue
-        }
-        :disk_fills | :disk_empties => {
-          is_full = event == :disk_fills
-          set_disk_fault(if is_full { :full } else { :ok }, optional: true)
-          continue
-        }
+        :do_as_told(_) => key_named_on(editor)
       }
 
       twin.press(keys)
-      editor.type_text(keys)
+      for _ in 0..(if turn.action == :do_as_told(true) { 8 } else { 1 }) {
+        editor.type_text(keys)
+        wait(400ms)
+      }
+
       wait(2s)
-      if event == :press_s and warning == :overwrite { their_text = none }
+      is_answer = turn.action is :do_as_told(_) and warning != :no_warning
+      if is_answer and warning == :overwrite { their_text = none }
       if their_text is not none { expect read_file("rules.json") == their_text }
-      if twin.app.table() != table or (event == :press_s and warning != :no_warning) {
-        is_saved = not is_full and their_text is none
+      if twin.app.table() != table or is_answer {
+        is_saved = turn.disk == :working and their_text is none
         expect (warning_on(editor) == :no_warning) == is_saved
         if is_saved {
           expect read_file("rules.json") == table_file.encode(twin.app.table())
