@@ -6,8 +6,6 @@
   different outcomes are still reported, even if the later one is a catch-all that was meant.
 - **Which numbers lie between two ranges?** Each number column says how many decimal places it has.
   So `<= 30` and `>= 31` leave no gap in whole days, and leave 30.01 to 30.99 in money.
-- **Should overwriting have a key of its own?** `S` both tries a failed save again and overwrites
-  another program's change. A quick second press is ignored, but a key that's held down isn't.
 
 ## Rules that must always hold
 1. Every conflict that I'm shown comes with a case that really matches both rows, and none is missed.
@@ -37,8 +35,9 @@
 - A change to a column is refused if a row's cell couldn't be kept. A choice is renamed by changing it
   in its place, in a list of the same length. A column can't change between numbers and choices.
 - Undo goes back to the start of the session, and no further.
-- If a save fails, or another program has changed the file, the screen says so until `S` saves it.
-  `S` overwrites another's change only once that warning has shown for a second since the last edit.
+- If a save fails, the screen says so until a later one works. `S` tries again, as each edit does.
+  If another program has changed the file, only `O` overwrites it, and only once that warning has
+  shown for a second since the last edit.
   Leaving with an unsaved table prints it and exits with 1.
 - A file that isn't a valid table is refused and left alone. An empty file is a new table.
 - An export replaces only an earlier export or an empty file.

@@ -41,6 +41,7 @@ Name a file that doesn't exist to start a new table. Each change is saved as it'
 | `t` | try a case |
 | `x` | export the rules, an example of each and the findings, as Markdown |
 | `u` `r` | undo, redo |
+| `S` `O` | after "Not saved": try again, overwrite another program's change |
 | `?` `q` | help, quit |
 
 | A cell | Matches |
@@ -87,7 +88,7 @@ assume that Stet's own libraries keep their claims.
 - After every key, the table that the editor holds is the one that it last read or wrote, or else it
   has a warning to show. That the file's text reads back as the same table is only tested.
 - A save goes ahead only if the file still holds what this run last read or wrote. The one exception
-  is `S`, after a save has found another's change. Its wait for the warning to be read is only tested.
+  is `O`, after a save has found another's change. Its wait for the warning to be read is only tested.
 - Nothing but a save or an export writes a file.
 
 ## What's checked at run time

@@ -83,20 +83,16 @@ pub fn Store.mark_told(edit self) {
   @state = :told_of_change
 }
 
-// Tries again at the user's request. It overwrites another's change only if they were told of one.
-pub fn Store.save_again(edit self, path: Path, table: Table) {
+// Saves over another's change, which the user must have been told of.
+pub fn Store.overwrite(edit self, path: Path, table: Table) {
+  proved require @state == :told_of_change
   claim if @state == :saved { @table == table }
   claim never uses files except [files.read, Store.save]
-  claim before Store.save(store, _, _) {
-    old @state == :told_of_change or store.known.bytes == old @known.bytes
-  }
 
-  if @state == :told_of_change {
-    @known = Frozen.of(file_changes.snapshot(path) catch e {
-      @state = state_after(e)
-      return
-    })
-  }
+  @known = Frozen.of(file_changes.snapshot(path) catch e {
+    @state = state_after(e)
+    return
+  })
 
   @save(path, table)
 }
@@ -107,7 +103,7 @@ pub fn Store.warning(self) -> Text {
   match @state {
     :saved => ""
     :changed_elsewhere | :told_of_change =>
-      "Not saved: another program changed the file. Press S to overwrite it."
+      "Not saved: another program changed the file. Press O to overwrite it."
     :failed(reason) => "Not saved: {reason}. Press S to try again."
   }
 }

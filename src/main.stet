@@ -28,8 +28,8 @@ claim never uses files except [files.read, Store.save, files.export]
 // How long the program has to finish after a signal such as SIGTERM.
 const time_to_stop = 5s
 
-// How long the warning of another's change shows before S overwrites it. An S that comes sooner was
-// typed ahead, or was meant as "try again".
+// How long the warning of another's change shows before O overwrites it. An O that comes sooner was
+// typed ahead.
 const time_to_read = 1s
 
 // `revision` is that of the last table that the store was given.
@@ -52,7 +52,11 @@ fn save_changes(edit state: State, path: Path) {
   }
 
   if state.store.state != :saved and ui.is_pressed(:char('S')) {
-    state.store.save_again(path, state.app.table())
+    state.store.save(path, state.app.table())
+  }
+
+  if state.store.state == :told_of_change and ui.is_pressed(:char('O')) {
+    state.store.overwrite(path, state.app.table())
   }
 
   state.app.warning = state.store.warning()
@@ -70,6 +74,9 @@ fn respond(edit state: State, path: Path, report_path: Path, file_name: Str) {
   // After every key, the table on the screen is the one that was saved, or else there's a warning.
   claim state.app.warning.is_empty() == (state.store.state == :saved)
   claim if state.store.state == :saved { state.store.table == state.app.sheet.review.table }
+
+  // Another's change is overwritten only at the key for that.
+  claim before Store.overwrite(_, _, _) { last ui.is_pressed(key: :char('O')) returned true }
 
   view.show(edit state.app, file_name)
   save_changes(edit state, path)

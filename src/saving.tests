@@ -83,7 +83,7 @@ test "of two editors on one file, the second overwrites only when asked to" with
     expect read_file("rules.json") == saved(three_rows[1..])
 
     wait(2s)
-    second.type_text("Sq")
+    second.type_text("Oq")
     expect second.wait_for_exit(5s) == 0 and read_file("rules.json") == saved(three_rows[2..])
   })
 }
@@ -112,11 +112,11 @@ fn failed_and_overtaken() -> HostProcess {
   editor
 }
 
-test "S after a failed save tells of another's change, and doesn't overwrite it" with scenarios {
+test "keys that come with the warning of another's change don't overwrite it" with scenarios {
   scenarios.run(main.main, autostart: false, () => {
     editor = failed_and_overtaken()
     wait(5s)
-    for keys in each(["S", ""], ["SS", ""], ["S", "S"], ["dS", ""]) {
+    for keys in each(["S", ""], ["SS", ""], ["S", "S"], ["dS", ""], ["OSO", ""], ["d", "O"]) {
       editor.type_text(keys)
       wait(300ms)
     }
