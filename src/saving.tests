@@ -99,6 +99,21 @@ test "if a sync fails I'm told, and a power cut leaves a whole table" with scena
   })
 }
 
+test "S saves after a failed sync, and blames no other program" with scenarios {
+  scenarios.run(main.main, autostart: false, () => {
+    write_file("rules.json", saved(three_rows))
+    editor = open_editor()
+    set_disk_fault(:error_after(each(0, 1)))
+    press(editor, "d", "Press S to try again")
+    set_disk_fault(:ok)
+    editor.type_text("S")
+    wait(2s)
+    expect warning_on(editor) == :no_warning
+    power_loss()
+    expect read_file("rules.json") == saved(three_rows[1..])
+  })
+}
+
 const theirs = "another program's work"
 
 // Returns an editor whose save has failed, of a file that another program has changed since.
