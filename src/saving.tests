@@ -186,7 +186,12 @@ type Action =
   | undo
   | do_as_told(is_held: Bool)  // press the key that the warning names
 
-type DiskState = working | full
+table DiskState     | fault: scenarios.DiskFault {
+  working           | :ok
+  full              | :full
+  file_sync_fails   | :error_after(0)
+  folder_sync_fails | :error_after(1)
+}
 
 // What happens to the file and the disk, and what I do next.
 data Turn { has_another_written: Bool, disk: DiskState, action: Action }
@@ -218,7 +223,7 @@ test "whatever happens, my work is saved or I'm told, and theirs goes only if I 
         write_file("rules.json", "version {at}")
       }
 
-      if turn.disk == :full { set_disk_fault(:full, optional: true) }
+      set_disk_fault(turn.disk.fault, optional: true)
 
       (warning, table) = (warning_on(editor), copy twin.app.table())
       keys: Text = match turn.action {
@@ -237,6 +242,7 @@ test "whatever happens, my work is saved or I'm told, and theirs goes only if I 
       is_answer = turn.action is :do_as_told(_) and warning != :no_warning
       if is_answer and warning == :overwrite { their_text = none }
       if their_text is not none { expect read_file("rules.json") == their_text }
+      if warning_on(editor) == :overwrite { expect their_text is not none }
       if twin.app.table() != table or is_answer {
         is_saved = turn.disk == :working and their_text is none
         expect (warning_on(editor) == :no_warning) == is_saved
