@@ -16,6 +16,7 @@ pub type SaveState =
 // What this run last read from the table's file or wrote there, and how its latest save went.
 pub type Store {
   known: Frozen<Snapshot>,
+  attempted: Frozen<Snapshot>? = none,  // what a failed save may have written all the same
   pub readonly state: SaveState = :saved,
   pub readonly table: ProofOnly<Table>,  // the table that `state` is about
 }
@@ -43,6 +44,15 @@ fn state_after(error: io.Error) -> SaveState {
   if error.reason is :changed { :changed_elsewhere } else { :failed("{error}") }
 }
 
+spec fn is_own(store: Store, contents: Snapshot) -> Bool {
+  contents.bytes == store.known.bytes
+    or (store.attempted is some(attempt) and contents.bytes == attempt.bytes)
+}
+
+spec fn is_file_of(contents: Snapshot, table: Table) -> Bool {
+  contents.bytes is some(written) and written == table_file.encode(table).bytes
+}
+
 // Replaces the file in one step, unless someone else has changed it.
 pub fn Store.save(edit self, path: Path, table: Table) {
   claim @table == table
@@ -54,13 +64,15 @@ pub fn Store.save(edit self, path: Path, table: Table) {
   }
 
   // It replaces only what this run last read or wrote.
-  claim before Snapshot.replace_if_unchanged(seen, _, _, _) { seen.bytes == old @known.bytes }
-  claim never uses files except [Snapshot.replace_if_unchanged]
+  claim before Snapshot.replace_if_unchanged(seen, _, _, _) { is_own(old self, seen) }
+  claim never uses files except [files.read, Snapshot.replace_if_unchanged]
   claim if @state == :saved {
-    @known.bytes is some(written) and written == table_file.encode(table).bytes
+    is_file_of(@known, table) and @attempted is none
   } else {
-    @known.bytes == old @known.bytes
+    is_own(old self, @known)
   }
+
+  claim if @attempted is some(attempt) { is_file_of(attempt, table) or is_own(old self, attempt) }
 
   // No other failure can lead to an overwrite.
   claim (@state == :changed_elsewhere)
@@ -68,9 +80,20 @@ pub fn Store.save(edit self, path: Path, table: Table) {
   claim @state != :told_of_change
 
   @table = proof_only(table)
+  if @attempted is some(attempt) {
+    found = file_changes.snapshot(path) catch e {
+      @state = :failed("{e}")
+      return
+    }
+
+    if found.bytes == attempt.bytes { @known = attempt }
+    @attempted = none
+  }
+
   bytes = table_file.encode(table).into_bytes()
   @known.replace_if_unchanged(path, bytes) catch e {
     @state = state_after(e)
+    if @state is :failed(_) { @attempted = Frozen.of(Snapshot { bytes }) }
     return
   }
 
