@@ -40,4 +40,5 @@
   shown for a second since the last edit.
   Leaving with an unsaved table prints it and exits with 1.
 - A file that isn't a valid table is refused and left alone. An empty file is a new table.
-- An export replaces only an earlier export or an empty file.
+- An export replaces only an earlier export or an empty file. It doesn't follow a link named `*.md`
+  in the current folder to another place.
