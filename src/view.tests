@@ -1,9 +1,9 @@
 import random
-import ./editor { Editor, clear, down, escape, left, right }
+import ./editor { Editor, clear, down, escape, left, page_down, right }
 import ./helpers { refunds }
 import ./review { Review }
 import ./rules { Table }
-import ./samples { Sample }
+import ./samples { Line, Sample, choice_heading, number_heading }
 import ./table_file
 import ./wording
 
@@ -107,6 +107,25 @@ test "each finding in turn is shown with its own example, and marks the rows it 
 
     editor.press(down)
   }
+}
+
+fn by_country() -> Table {
+  countries = List.filled_by(120, at => "Country {at}")
+  Sample {
+    headings: [choice_heading("Country", countries), number_heading("Amount", 2, "*")],
+    lines: [
+      Line { cells: ["Country 1", "*"], outcome: "ask" },
+      Line { cells: ["*", "> 100"], outcome: "ask" },
+    ],
+  }.table()
+}
+
+test "a gap that's too long for its panel says so, and can be read in full" {
+  var editor = Editor(by_country())
+  editor.press("\t")
+  expect editor.screen.cut_text("Findings").1 is some(panel) and panel.contains("…")
+  editor.press("v{page_down}")
+  expect editor.shows("<= 100.")
 }
 
 test "a table with no faults says so" {
