@@ -29,5 +29,7 @@ pub fn Editor.press(edit self, keys: Str) {
   @screen = frame.text()
 }
 
-// Whether the screen has this text, whatever the spaces between its words.
-pub fn Editor.shows(self, text: Str) -> Bool { @screen.words().list().join(" ").contains(text) }
+// Whether the screen has this text, whatever the spaces and borders between its words.
+pub fn Editor.shows(self, text: Str) -> Bool {
+  @screen.replace("│", " ").replace("┃", " ").words().list().join(" ").contains(text)
+}

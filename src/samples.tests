@@ -131,6 +131,12 @@ pub fn Sample.new(seed: u64) -> Sample {
   sample
 }
 
+// These names differ only at their ends.
+pub fn Sample.with_long_names(take self) -> Sample {
+  for edit heading in @headings { heading.name = "The number of refunds in period {heading.name}" }
+  self
+}
+
 // The sample reaches the program as a file.
 pub fn Sample.table(self) -> Table {
   columns = @headings.map(heading => match heading.places {

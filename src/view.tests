@@ -128,6 +128,31 @@ test "a gap that's too long for its panel says so, and can be read in full" {
   expect editor.shows("<= 100.")
 }
 
+test "on any screen a finding is whole or marked as cut, and v shows all of it" (seed: u64) {
+  table = Sample(seed).with_long_names().table()
+  var rng = random.new(seed)
+  var editor = Editor(table, (rng.between(50, 100), rng.between(14, 30)))
+  if editor.app.sheet.findings.is_empty() { return }
+  at = Size(rng.below(editor.app.sheet.findings.size))
+  editor.press("\t{down.repeat(at)}")
+  finding = editor.app.sheet.findings[at]
+  (headline, evidence) = (wording.headline(table, finding), wording.evidence(table, finding))
+  panel = editor.screen.cut_text("Findings").1 else panic("there's a panel")
+  (list, some(below)) = panel.cut_text("│─") else panic("a line divides it")
+  expect editor.shows(headline) or list.contains("…")
+  expect editor.shows(evidence.join(" ")) or below.contains("…")
+
+  editor.press("v")
+  words = "{headline} {evidence.join(" ")}".words().map(word => copy word)
+  for first in 0..words.size - 3 {
+    while not editor.shows(words[first..first + 4].join(" ")) {
+      before = copy editor.screen
+      editor.press(down)
+      expect editor.screen != before and editor.app.cursor.finding == at
+    }
+  }
+}
+
 test "a table with no faults says so" {
   expect Editor(refunds(["* | * | * | refund"])).shows("Every case has one outcome")
 }
