@@ -38,6 +38,7 @@ Name a file that doesn't exist to start a new table. Each change is saved as it'
 | `K` `J` | move a row up, down |
 | `n` `c` | add a column of numbers, of choices |
 | `e` `D` | edit a column, delete it |
+| `v` | view all of the selected finding, if its panel cuts it short with `…` |
 | `t` | try a case |
 | `x` | export the rules, an example of each and the findings, as Markdown |
 | `u` `r` | undo, redo |
@@ -113,4 +114,4 @@ the export and what it may replace, and saving or printing the table on the way 
 
 The checks run at each edit, and the screen waits for them. A table of 1,000 rows and 10 columns took
 0.2 seconds. The time grows with the square of the rows, and can grow much faster with dozens of
-columns. An example that's too long for its panel ends in `…`, and the export has all of it.
+columns.

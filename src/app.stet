@@ -21,6 +21,7 @@ pub type App {
   pub warning: Text = "",  // stays until the table is saved
   pub form: Form? = none,
   pub is_help_open: Bool = false,
+  pub is_finding_open: Bool = false,
   past: List<Version> = [],
   future: List<Version> = [],
 }

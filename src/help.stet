@@ -10,6 +10,7 @@ const keys: [(Str, Str)] = [
   ("K  J", "move the row up, down"),
   ("n  c", "add a column of numbers, of choices"),
   ("e  D", "edit the column, delete it"),
+  ("v", "view all of the selected finding"),
   ("t", "try a case"),
   ("x", "export the rules, with examples"),
   ("u  r", "undo, redo"),

@@ -133,7 +133,10 @@ pub fn Sample.new(seed: u64) -> Sample {
 
 // These names differ only at their ends.
 pub fn Sample.with_long_names(take self) -> Sample {
-  for edit heading in @headings { heading.name = "The number of refunds in period {heading.name}" }
+  for edit heading in @headings {
+    heading.name = "The number of refunds in period {heading.name}"
+  }
+
   self
 }
 

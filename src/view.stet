@@ -17,15 +17,16 @@ fn finding_color(finding: Finding) -> Color {
   }
 }
 
-// Only the selected finding takes more than a line, if it needs to.
-fn draw_finding(app: App, at: Size) {
+// Only the selected finding takes more than a line, if it needs to. The list would cut one that's
+// taller than `rows` without a mark, and a gap would seem to have fewer conditions.
+fn draw_finding(app: App, at: Size, rows: Size) {
   finding = app.sheet.findings[at]
   style = Style { color: finding_color(finding), bold: true }
   runs: List<Run> = [
     Run { text: wording.kind_name(finding).pad_end(10), style },
     Run { text: wording.headline(app.table(), finding) },
   ]
-  ui.styled_text(runs, wraps: at == app.cursor.finding)
+  ui.column(height: :at_most(rows), () => ui.styled_text(runs, wraps: at == app.cursor.finding))
 }
 
 fn offer_remedy(edit app: App) {
@@ -43,6 +44,16 @@ fn offer_remedy(edit app: App) {
   }
 }
 
+fn list_findings(edit app: App) {
+  ui.with_size((_, rows) => {
+    selected = ui.list("findings", app.sheet.findings.size, app.cursor.finding, at => {
+      draw_finding(app, at, rows)
+    })
+
+    app.select_finding(selected)
+  })
+}
+
 fn findings_panel(edit app: App) {
   ui.panel("Findings: {wording.summary(app.sheet.review)}", height: :percent(42), () => {
     finding = app.selected_finding()
@@ -51,18 +62,30 @@ fn findings_panel(edit app: App) {
       })
 
     evidence = wording.evidence(app.table(), finding)
-    selected = ui.list("findings", app.sheet.findings.size, app.cursor.finding, at => {
-      draw_finding(app, at)
+    ui.with_size((_, rows) => {
+      list_findings(edit app)
+      ui.separator()
+
+      // The list and the separator keep a row each.
+      ui.column(height: :at_most(max(rows - 2, 0)), () => ui.text(evidence.join("\n")))
     })
 
-    app.select_finding(selected)
-    ui.separator()
-    ui.text(evidence.join("\n"))
     offer_remedy(edit app)
   })
 }
 
 fn pressed(key: Char, help: Str = "") -> Bool { ui.is_pressed(:char(key), help: help) }
+
+// Shows all of the selected finding, which its panel may not have room for.
+fn finding_dialog(edit app: App) {
+  finding: Finding = app.selected_finding() else panic("the table can't change behind a dialog")
+  lines = [wording.headline(app.table(), finding)] + wording.evidence(app.table(), finding)
+  title = "{wording.kind_name(finding)} (↑↓ scroll, Esc closes)"
+  ui.dialog("finding", title, width: :fill, height: :fill, () => {
+    ui.scroll("whole finding", () => ui.text(lines.join("\n\n")))
+    if ui.is_pressed(:escape) or pressed('v') or pressed('q') { app.is_finding_open = false }
+  })
+}
 
 fn rules_panel(edit app: App, file_name: Str) {
   ui.panel("Rules: {file_name}", height: :fill, () => {
@@ -94,6 +117,10 @@ pub fn show(edit app: App, file_name: Str) {
     app.start_trial(ui.has_focus("findings"))
   }
 
+  if app.selected_finding() is not none and pressed('v', help: "view") {
+    app.is_finding_open = true
+  }
+
   if pressed('u', help: "undo") { app.undo() }
   if pressed('r') { app.redo() }
   if pressed('?', help: "all keys") { app.is_help_open = true }
@@ -105,5 +132,6 @@ pub fn show(edit app: App, file_name: Str) {
   ui.label(app.notice)
   ui.key_help()
   form_view.show(edit app)
+  if app.is_finding_open { finding_dialog(edit app) }
   help.show(edit app.is_help_open)
 }
