@@ -1,7 +1,7 @@
 import ./editor { Editor, clear, down, escape, right, up }
 import ./helpers { refunds }
 import ./rules
-import ./samples { Line, Sample }
+import ./samples { Line, Sample, by_country }
 import ./wording
 
 const one_row = ["<= 30 | * | * | refund"]
@@ -65,6 +65,24 @@ test "a case is answered as it's typed, on either side of an end" {
   expect editor.shows("No row matches it, so it has no outcome.")
   editor.press(".5")
   expect editor.shows("Days: 61.5 isn't a whole number")
+}
+
+test "a long list of choices hides neither a trial's answer nor a refusal" {
+  var editor = Editor(by_country())
+  editor.press("tCountry 7")
+  expect editor.shows("No row matches it, so it has no outcome.")
+  editor.press(escape)
+  editor.press("\r{clear}Atlantis\r")
+  expect editor.shows(`"Atlantis" isn't one of`)
+}
+
+test "fields whose long names begin alike can be told apart" {
+  names = ["Number of refunds in the last month", "Number of refunds in the last year"]
+  var editor = Editor(rules.Table {})
+  editor.press("n{names[0]}\r\r\rn{names[1]}\r\r\r{each("a", "t")}")
+  expect editor.shows(names[0])
+  editor.press(down)
+  expect editor.shows("{names[1]} takes")
 }
 
 test "a trial starts from the selected finding's example" {

@@ -217,3 +217,15 @@ pub fn Sample.read_conditions(self, text: Str) -> List<Text> {
 
   cells
 }
+
+// A table whose list of choices alone fills a screen.
+pub fn by_country() -> Table {
+  countries = List.filled_by(120, at => "Country {at}")
+  Sample {
+    headings: [choice_heading("Country", countries), number_heading("Amount", 2, "*")],
+    lines: [
+      Line { cells: ["Country 1", "*"], outcome: "ask" },
+      Line { cells: ["*", "> 100"], outcome: "ask" },
+    ],
+  }.table()
+}

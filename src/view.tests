@@ -3,7 +3,7 @@ import ./editor { Editor, clear, down, escape, left, page_down, right }
 import ./helpers { refunds }
 import ./review { Review }
 import ./rules { Table }
-import ./samples { Line, Sample, choice_heading, number_heading }
+import ./samples { Sample, by_country }
 import ./table_file
 import ./wording
 
@@ -107,17 +107,6 @@ test "each finding in turn is shown with its own example, and marks the rows it 
 
     editor.press(down)
   }
-}
-
-fn by_country() -> Table {
-  countries = List.filled_by(120, at => "Country {at}")
-  Sample {
-    headings: [choice_heading("Country", countries), number_heading("Amount", 2, "*")],
-    lines: [
-      Line { cells: ["Country 1", "*"], outcome: "ask" },
-      Line { cells: ["*", "> 100"], outcome: "ask" },
-    ],
-  }.table()
 }
 
 test "a gap that's too long for its panel says so, and can be read in full" {
