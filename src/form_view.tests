@@ -1,7 +1,8 @@
+import random
 import ./editor { Editor, clear, down, escape, right, up }
 import ./helpers { refunds }
 import ./rules
-import ./samples { Line, Sample, by_country }
+import ./samples { Line, Sample, by_country, choice_heading }
 import ./wording
 
 const one_row = ["<= 30 | * | * | refund"]
@@ -145,4 +146,32 @@ test "filling a gap gives an outcome to just the cases that it described" (seed:
   var filled = copy sample
   filled.lines.push(Line { cells, outcome: "ask" })
   expect editor.app.table() == filled.table()
+}
+
+// Up to 30 columns with long names and up to 150 choices, and a row that takes anything.
+fn crowded(seed: u64) -> Sample {
+  var rng = random.new(seed)
+  headings = List.filled_by(rng.between(1, 30), at => {
+    choice_heading("C{at + 1}", List.filled_by(rng.between(1, 150), choice => "choice {choice}"))
+  })
+
+  Sample {
+    lines: [Line { cells: headings.map(_ => "*"), outcome: "pay" }],
+    headings,
+  }.with_long_names()
+}
+
+test "however large a form is, I see which field I'm in, what I type and the reply" (seed: u64) {
+  sample = crowded(seed)
+  at = Size(random.new(~seed).below(sample.headings.size))
+  var editor = Editor(sample.table())
+  editor.press("t{down.repeat(at)}CHOICE 0")
+  expect editor.shows("{sample.headings[at].name} takes") and editor.shows("CHOICE 0")
+  expect editor.shows(`so it gets "pay"`)
+
+  editor.press(escape)
+  editor.press("{right.repeat(at)}\rwrong")
+  expect editor.shows("{sample.headings[at].name} takes") and editor.shows(" wrong ")
+  editor.press("\r")
+  expect editor.shows(`"wrong" isn't one of`) and editor.shows(" wrong ")
 }
