@@ -9,6 +9,12 @@ import ./wording
 const dialog_width = 72
 const max_label_width = 24
 
+// What the dialog takes for its border, two separators and the line of keys.
+const frame_rows = 5
+
+// A trial spells its case out, but the fields have all of it too.
+const max_case_rows = 4
+
 fn input_name(field: Size) -> Text { "field {field}" }
 
 // Returns the field in which Enter was pressed.
@@ -47,28 +53,55 @@ fn draw_refusal(form: Form, refusal: Refusal) {
 
 // A trial is answered as it's typed.
 fn draw_trial(form: Form, table: Table) {
-  ui.separator()
   case = form.case(table.columns) catch refusal { return draw_refusal(form, refusal) }
   ui.text(wording.trial(table, case).join("\n"), style: tui.Style { bold: true })
+  ui.column(height: :at_most(max_case_rows), () => {
+    ui.text("{wording.case_text(table.columns, case)}.")
+  })
 }
 
-fn draw_guidance(form: Form, table: Table, field: Size) {
+// A new name starts from the top, so a new reply is never scrolled out of sight.
+fn guidance_name(form: Form, field: Size) -> Text {
+  "guidance {field} {form.refusal is none} {form.fields[field].text}"
+}
+
+// The reply comes before the hint, which can be a long list of choices.
+fn draw_guidance(form: Form, table: Table, field: Size, rows: Size) {
   ui.separator()
-  ui.text(form.fields[field].hint, style: ui.theme().muted)
-  if form.refusal is some(refusal) { draw_refusal(form, refusal) }
-  if form.purpose == :try_case { draw_trial(form, table) }
+  name = guidance_name(form, field)
+  ui.scroll(name, takes_focus: false, height: :at_most(rows), () => {
+    if form.refusal is some(refusal) { draw_refusal(form, refusal) }
+    if form.purpose == :try_case { draw_trial(form, table) }
+    ui.text(form.fields[field].hint, style: ui.theme().muted)
+  })
+
   ui.separator()
   enter = if form.is_accepted_at(field) { "accept" } else { "next" }
   ui.label("Enter {enter}   ↑↓ field   Ctrl-U clear   Esc close")
 }
 
-pub fn show(edit app: App) {
+pub fn show(edit app: App, screen_rows: Size) {
   sheet = app.sheet
   edit form = app.form else return
+
+  // The fields get at most half of the room, so that the reply stays on the screen.
+  room = max(screen_rows - frame_rows, 2)
+  field_rows = min(form.fields.size, room.ceil_div(2))
+  guidance_rows = room - field_rows
+
   var entered: Size? = none, is_closed = false
   ui.dialog("form", copy form.title, width: :fixed(dialog_width), () => {
-    entered = draw_fields(edit form)
-    draw_guidance(form, sheet.review.table, focused_field(form) else form.first_field)
+    field = focused_field(form) else form.first_field
+
+    // The fields' own scroll would take these keys.
+    if ui.is_pressed(:page_up) { ui.scroll_by(guidance_name(form, field), -guidance_rows) }
+    if ui.is_pressed(:page_down) { ui.scroll_by(guidance_name(form, field), guidance_rows) }
+
+    ui.scroll("fields", takes_focus: false, height: :fixed(field_rows), () => {
+      entered = draw_fields(edit form)
+    })
+
+    draw_guidance(form, sheet.review.table, field, guidance_rows)
     is_closed = ui.is_pressed(:escape)
   })
 

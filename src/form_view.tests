@@ -1,5 +1,5 @@
 import random
-import ./editor { Editor, clear, down, escape, right, up }
+import ./editor { Editor, clear, down, escape, page_down, right, up }
 import ./helpers { refunds }
 import ./rules
 import ./samples { Line, Sample, by_country, choice_heading }
@@ -75,6 +75,15 @@ test "a long list of choices hides neither a trial's answer nor a refusal" {
   editor.press(escape)
   editor.press("\r{clear}Atlantis\r")
   expect editor.shows(`"Atlantis" isn't one of`)
+}
+
+test "a long list of choices scrolls, and leaves the fields and the keys in view" {
+  var editor = Editor(by_country())
+  editor.press("\rx")
+  editor.press(page_down.repeat(3))
+  expect editor.shows("Country 119.") and editor.shows("Outcome ask") and editor.shows("Esc close")
+  editor.press("\r")
+  expect editor.shows(`"Country 1x" isn't one of`)
 }
 
 test "fields whose long names begin alike can be told apart" {
@@ -174,4 +183,12 @@ test "however large a form is, I see which field I'm in, what I type and the rep
   expect editor.shows("{sample.headings[at].name} takes") and editor.shows(" wrong ")
   editor.press("\r")
   expect editor.shows(`"wrong" isn't one of`) and editor.shows(" wrong ")
+}
+
+test "a short screen still shows what I type and the answer" (seed: u64) {
+  sample = crowded(seed)
+  var rng = random.new(~seed)
+  var editor = Editor(sample.table(), (80, rng.between(8, 23)))
+  editor.press("t{down.repeat(rng.below(sample.headings.size))}CHOICE 0")
+  expect editor.shows("CHOICE 0") and editor.shows(`so it gets "pay"`)
 }

@@ -59,7 +59,7 @@ fn cell_field(column: Column, cell: Cell) -> Field {
     label: column.name,
     text: if cell == :anything { "" } else { notation.cell_text(column, cell) },
     placeholder: anything_placeholder,
-    hint: "Takes {notation.kind_text(column)}.\n{how}",
+    hint: "{column.name} takes {notation.kind_text(column)}.\n{how}",
   }
 }
 
@@ -182,7 +182,7 @@ pub fn try_case(columns: [Column], start: [Int]) -> Form {
   fields = List.filled_by(columns.size, at => Field {
     label: columns[at].name,
     placeholder: notation.value_text(columns[at], start[at]),
-    hint: "Type one value. It takes {notation.kind_text(columns[at])}.",
+    hint: "Type one value. {columns[at].name} takes {notation.kind_text(columns[at])}.",
   })
 
   Form { purpose: :try_case, title: "Try a case", fields }

@@ -103,7 +103,7 @@ fn rules_panel(edit app: App, file_name: Str) {
   })
 }
 
-pub fn show(edit app: App, file_name: Str) {
+fn draw(edit app: App, file_name: Str, screen_rows: Size) {
   claim counts_changes(old app, app)
 
   ui.intercept_keys(_ => {
@@ -131,7 +131,13 @@ pub fn show(edit app: App, file_name: Str) {
 
   ui.label(app.notice)
   ui.key_help()
-  form_view.show(edit app)
+  form_view.show(edit app, screen_rows)
   if app.is_finding_open { finding_dialog(edit app) }
   help.show(edit app.is_help_open)
+}
+
+pub fn show(edit app: App, file_name: Str) {
+  claim counts_changes(old app, app)
+
+  ui.with_size((_, rows) => draw(edit app, file_name, rows))
 }

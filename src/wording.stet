@@ -87,7 +87,7 @@ pub fn evidence(table: Table, finding: Finding) -> List<Text> {
 
 // Says what a case gets, and which later rows match it in vain.
 pub fn trial(table: Table, case: [Int]) -> List<Text> {
-  var lines: List<Text> = ["{case_text(table.columns, case)}.", decision_text(table, case)]
+  var lines: List<Text> = [decision_text(table, case)]
   first = deciding_row(table.rows, case) else return lines
   var later = List<Text>()
   for at in first + 1..table.rows.size {
