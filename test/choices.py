@@ -26,3 +26,9 @@ def check(count, rows, cell):
 
 
 check(2000, 200, lambda choices, at: ["*"])
+
+# A cell of each shape. These time out if reading or checking costs the square of the choices.
+check(100_000, 4, lambda choices, at: ["*"])
+check(100_000, 4, lambda choices, at: [choices[-at]])
+check(100_000, 4, lambda choices, at: choices[at % 2 :: 2])
+check(100_000, 4, lambda choices, at: choices[:at] + choices[at + 1 :])
