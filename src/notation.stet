@@ -175,6 +175,21 @@ fn read_choice(written: Str, names: [Text]) -> Size {
     else fail problem("\"{text}\" isn't one of: {names.join(", ")}")
 }
 
+// One pass finds the names that are spelled exactly, so a long list needs no search for each.
+fn read_choices(text: Str, names: [Text]) -> List<Int> {
+  parts = text.split(',').map(part => copy unicode.trim(part))
+  var unread = Set.of(parts), chosen = Set<Int>()
+  for at, name in names {
+    if unread.swap_remove(name) { chosen.add(at) }
+  }
+
+  for part in parts {
+    if unread.has(part) { chosen.add(read_choice(part, names)) }
+  }
+
+  chosen.keys().sorted()
+}
+
 // A cell that could never match is refused, since it's surely a slip.
 pub fn check_fits(column: Column, cell: Cell, text: Str) {
   if values.accepted_by(column, cell) is none {
@@ -189,11 +204,7 @@ pub fn read_cell(column: Column, written: Str) -> Cell {
   if is_anything(text) { return :anything }
   cell: Cell = match column.kind {
     :number(places, _) => :range(read_range(written, places))
-    :choice(names) => {
-      var chosen = List<Int>()
-      for part in text.split(',') { chosen.push_unique(read_choice(part, names)) }
-      :one_of(chosen.sorted())
-    }
+    :choice(names) => :one_of(read_choices(text, names))
   }
 
   check_fits(column, cell, text)

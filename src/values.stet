@@ -1,9 +1,9 @@
 // Sets of one column's values, which are never empty. A range's ends are turned into its first and
 // last value here, once, so that no search has to think about which ends are included.
+import ./choices { Choices }
 import ./rules { Cell, Column, End, Number, Places, Range, max_number }
 
 pub data Span { first: Number, last: Number } where first <= last
-pub type Choices = List<Int> where it.size > 0
 pub type Values = span(Span) | choices(Choices)
 
 const mixed_kinds = "a column's values are all numbers or all choices"
@@ -11,7 +11,7 @@ const mixed_kinds = "a column's values are all numbers or all choices"
 pub fn Values.has(self, value: Int) -> Bool {
   match self {
     :span(span) => span.first <= value <= span.last
-    :choices(choices) => choices.has(value)
+    :choices(chosen) => chosen.listed.has(value)
   }
 }
 
@@ -21,7 +21,7 @@ pub fn Values.example(self) -> Int {
 
   match self {
     :span(span) => min(max(span.first, 0), span.last)
-    :choices(choices) => choices[0]
+    :choices(chosen) => chosen.listed[0]
   }
 }
 
@@ -29,8 +29,8 @@ fn span_of(first: Int, last: Int) -> Values? {
   if first <= last { :span(Span { first, last }) } else { none }
 }
 
-fn choices_of(take choices: List<Int>) -> Values? {
-  if choices.is_empty() { none } else { :choices(choices) }
+fn choices_of(take listed: List<Int>) -> Values? {
+  if listed.is_empty() { none } else { :choices(Choices(listed)) }
 }
 
 pub fn in_range(range: Range) -> Values? {
@@ -68,7 +68,7 @@ pub fn accepted_by(column: Column, cell: Cell) -> Values? {
   match cell {
     :anything => allowed
     :range(range) => allowed.shared_with(try in_range(range))
-    :one_of(choices) => allowed.shared_with(try choices_of(choices))
+    :one_of(chosen) => allowed.shared_with(try choices_of(chosen))
   }
 }
 
@@ -79,7 +79,7 @@ pub fn Values.shared_with(self, other: Values) -> Values? {
 
   match (self, other) {
     (:span(a), :span(b)) => span_of(max(a.first, b.first), min(a.last, b.last))
-    (:choices(a), :choices(b)) => choices_of(a.filter(choice => b.has(choice)))
+    (:choices(a), :choices(b)) => choices_of(a.listed.filter(choice => b.has(choice)))
     else => panic(mixed_kinds)
   }
 }
@@ -91,7 +91,7 @@ pub fn Values.overlaps(self, other: Values) -> Bool {
 
   match (self, other) {
     (:span(a), :span(b)) => a.first <= b.last and b.first <= a.last
-    (:choices(a), :choices(b)) => a.any(choice => b.has(choice))
+    (:choices(a), :choices(b)) => a.overlaps(b)
     else => panic(mixed_kinds)
   }
 }
@@ -105,7 +105,7 @@ pub fn Values.is_within(self, other: Values) -> Bool {
 
   match (self, other) {
     (:span(a), :span(b)) => b.first <= a.first and a.last <= b.last
-    (:choices(a), :choices(b)) => a.all(choice => b.has(choice))
+    (:choices(a), :choices(b)) => a.listed.all(choice => b.has(choice))
     else => panic(mixed_kinds)
   }
 }
@@ -130,7 +130,9 @@ pub fn Values.cut_by(self, other: Values) -> List<Values> {
       if span_of(max(a.first, b.last + 1), a.last) is some(above) { parts.push(above) }
     }
     (:choices(a), :choices(b)) => {
-      if choices_of(a.filter(choice => not b.has(choice))) is some(outside) { parts.push(outside) }
+      if choices_of(a.listed.filter(choice => not b.has(choice))) is some(outside) {
+        parts.push(outside)
+      }
     }
     else => panic(mixed_kinds)
   }
@@ -155,7 +157,7 @@ pub fn cell_for(column: Column, values: Values) -> Cell {
   allowed = allowed_by(column) else panic("a column that allows nothing is refused")
   if allowed.is_within(values) { return :anything }
   match (values, allowed, column.kind) {
-    (:choices(choices), _, _) => :one_of(choices)
+    (:choices(chosen), _, _) => :one_of(chosen.listed)
     (:span(span), :span(whole), :number(places, _)) => {
       if span.first == span.last {
         only = End { value: span.first, is_included: true }

@@ -2,6 +2,8 @@ const days = Column { name: "Days", kind: :number(0, Range {}) }
 
 fn span(first: Int, last: Int) -> Values { :span(Span { first, last }) }
 
+fn chosen(listed: [Int]) -> Values { :choices(Choices(listed)) }
+
 fn between(low: Int, high: Int, is_included: Bool) -> Cell {
   :range(Range { low: End { value: low, is_included }, high: End { value: high, is_included } })
 }
@@ -23,7 +25,7 @@ test "spans overlap if they share an end, and not if they only touch" {
 
 test "a cut separates what's inside from what's outside" {
   expect span(1, 9).cut_by(span(4, 5)) == [span(1, 3), span(6, 9), span(4, 5)]
-  expect Values.choices([0, 1, 2]).cut_by(:choices([1])) == [:choices([0, 2]), :choices([1])]
+  expect chosen([0, 1, 2]).cut_by(chosen([1])) == [chosen([0, 2]), chosen([1])]
 }
 
 test "an example is as near to zero as it can be" {
