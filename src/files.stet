@@ -25,6 +25,15 @@ pub type Store {
 pub fn open(path: Path) -> (Table, Store) {
   claim if succeeds { result.1.table == result.0 }
 
+  // A file that can't be read or understood is never taken for a new table, and then saved over.
+  claim if succeeds {
+    last file_changes.snapshot(path: path) returned found
+      and result.1.known.bytes == found.bytes
+      and if found.bytes is some(bytes) and not bytes.is_empty() {
+        last table_file.decode(bytes) returned decoded and result.0 == decoded
+      }
+  }
+
   known = file_changes.snapshot(path) catch e {
     fail Failure { message: "can't read the table: {e}" }
   }

@@ -1,7 +1,7 @@
 // The forms that the user fills in, and what their text means. Nothing reaches the table until a
 // whole form has been accepted.
 import unicode
-import ./meaning { is_read_as }
+import ./meaning { is_limited_to, is_read_as }
 import ./notation { Problem }
 import ./rules { Cell, Column, Places, Range, Row, Table }
 import ./sheet { outcome_title }
@@ -166,6 +166,8 @@ pub fn edit_column(table: Table, at: Size) -> Form {
 
 // `others` are the columns whose names it can't have.
 pub fn Form.column(self, kind: ColumnKind, others: [Column]) -> Column {
+  claim if succeeds and kind == :number { is_limited_to(result, @fields[2].text) }
+
   name = @read(0, text => notation.read_column_name(text, others))
   match kind {
     :number => {

@@ -43,6 +43,12 @@ pub spec fn is_read_as(column: Column, written: Str, cell: Cell) -> Bool {
   every value: Int { cell.accepts(value) == is_in_written(value, written, places) }
 }
 
+// A column of numbers whose range of possible values is just what this text says.
+pub spec fn is_limited_to(column: Column, written: Str) -> Bool {
+  :number(places, allowed) = column.kind else return false
+  every value: Int { allowed.has(value) == is_in_written(value, written, places) }
+}
+
 // Whether two counts, in columns with these decimal places, are the same number.
 pub spec fn is_same_number(count: Int, places: Int, other: Int, other_places: Int) -> Bool {
   count * pow10(other_places - places) == other * pow10(places - other_places)

@@ -1,7 +1,7 @@
 // A table as JSON. Cells are kept as they're typed, so that people can read the file and compare
 // versions of it, and they're checked on the way in just as typed ones are.
 import json { Json }
-import ./meaning { is_read_as }
+import ./meaning { is_limited_to, is_read_as }
 import ./notation { Problem, problem }
 import ./rules { Column, Places, Row, Table }
 
@@ -47,6 +47,8 @@ pub fn encode(table: Table) -> Text {
 }
 
 fn read_column(saved: SavedColumn, others: [Column]) -> Column {
+  claim if succeeds and saved is :number(numbers) { is_limited_to(result, numbers.allowed) }
+
   match saved {
     :number(numbers) => Column {
       name: notation.read_column_name(numbers.name, others),
