@@ -37,7 +37,7 @@
 - Undo goes back to the start of the session, and no further.
 - If a save fails, the screen says so until a later one works. `S` tries again, as each edit does.
   If another program has changed the file, only `O` overwrites it, and only once that warning has
-  shown for a second since the last edit.
+  shown for a second since the last edit or `S`.
   Leaving with an unsaved table prints it and exits with 1.
 - A file that isn't a valid table is refused and left alone. An empty file is a new table.
 - An export replaces only an earlier export or an empty file. It doesn't follow a link named `*.md`

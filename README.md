@@ -68,13 +68,14 @@ assume that Stet's own libraries keep their claims.
 - A row is called hidden exactly when it decides no case. Every other row decides its example.
 - A row is marked "conflict" exactly when it's either row of a conflict and isn't hidden.
 - The findings and the marks are those of the table that the editor holds. Drawing them is only tested.
-- The text of a finding's example has every column, with exactly the value that was found. The rest
-  of the wording, such as a gap's conditions, is only tested.
+- The text of a finding's example contains every column's name, and the value that was found for it.
+  What stands between those is only tested, as is the rest of the wording, such as a gap's conditions.
 
 **Ranges** (src/notation.stet)
 - A range that's accepted, from a form or from the file, takes in just the values that pass the
   comparisons that were written, and no number is rounded. That a valid range is accepted is only
-  tested, as are writing a range out and reading a cell of choices.
+  tested, as are putting the row or column into the table, writing a range out and reading a cell of
+  choices.
 
 **Changes** (src/merges.stet, src/columns.stet, src/app.stet)
 - A merge that's offered or made changes no case's outcome, and gives none to a case that had none.
@@ -88,8 +89,10 @@ assume that Stet's own libraries keep their claims.
 **Saving** (src/main.stet, src/files.stet)
 - After every key, the table that the editor holds is the one that it last read or wrote, or else it
   has a warning to show. That the file's text reads back as the same table is only tested.
-- A save goes ahead only if the file still holds what this run last read or wrote. The one exception
-  is `O`, after a save has found another's change. Its wait for the warning to be read is only tested.
+- A file that can't be read, or whose text is refused, is never opened as a new table.
+- A save goes ahead only if the file still holds what this run last read, wrote or tried to write. The
+  one exception is `O`, after a save has found another's change. Its wait for the warning to be read
+  is only tested.
 - Nothing but a save or an export writes a file.
 
 ## What's checked at run time
@@ -107,11 +110,12 @@ the export and what it may replace, and saving or printing the table on the way 
 - The checks are compared with a model that tries every case of small tables.
 - On drawn tables of up to eight columns, the findings, the grid and the export are read back from
   their text and checked against the rows as they were typed.
+- Long findings and large forms are read off screens of drawn sizes.
 - The whole program runs on a simulated machine, with every kind of change, a power cut, a full disk,
   failed syncs, another program's writes and two editors on one file.
 
 ## Limits
 
 The checks run at each edit, and the screen waits for them. A table of 1,000 rows and 10 columns took
-0.2 seconds. The time grows with the square of the rows, and can grow much faster with dozens of
-columns.
+0.2 seconds, or up to 4 if a column had 250 choices. The time grows with the square of the rows, and
+can grow much faster with dozens of columns.
