@@ -118,8 +118,12 @@ test "a gap that's too long for its panel says so, and can be read in full" {
 }
 
 test "on any screen a finding is whole or marked as cut, and v shows all of it" (seed: u64) {
-  table = Sample(seed).with_long_names().table()
-  var rng = random.new(seed)
+  var table = Sample(seed).with_long_names().table(), rng = random.new(seed)
+
+  // With these, a finding can be longer than the whole screen.
+  terms = List.filled_by(rng.below(80), at => " term{at}").join("")
+  for edit row in table.rows { row.outcome.add(terms) }
+
   var editor = Editor(table, (rng.between(50, 100), rng.between(14, 30)))
   if editor.app.sheet.findings.is_empty() { return }
   at = Size(rng.below(editor.app.sheet.findings.size))
