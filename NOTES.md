@@ -1,14 +1,11 @@
 # Notes
 
 ## Open questions
-- **Is a deliberate exception a conflict?** The spec has both conflicting rows and rows hidden by
-  earlier ones, so the first matching row decides a case. Any two rows that share a case and give
-  different outcomes are still reported, even if the later one is a catch-all that was meant.
-- **Which numbers lie between two ranges?** Each number column says how many decimal places it has.
-  So `<= 30` and `>= 31` leave no gap in whole days, and leave 30.01 to 30.99 in money.
+None.
 
 ## Rules that must always hold
-1. Every conflict that I'm shown comes with a case that really matches both rows, and none is missed.
+1. Every pair of rows that disagree on a case is listed, as open or as meant, with a case that really
+   matches both.
 2. Every gap that I'm shown comes with a case that matches no row. If I'm shown no gap, every case
    has an outcome.
 3. A row is called hidden exactly when no case can reach it.
@@ -18,8 +15,13 @@
 7. I don't lose work: an edit is saved or I'm told that it isn't, and nobody else's file is overwritten.
 8. A change to a column's decimal places, range or choices keeps the outcome of every case that's
    still possible.
+9. A conflict is never shown as meant if it has a case, an outcome or an order that my mark doesn't
+   cover.
 
 ## Other rules
+- An exception is a conflict until it's marked as meant, even if the later row is a catch-all.
+- Gaps are as fine as a column's decimal places. So `<= 30` and `>= 31` leave no gap in whole days,
+  and leave 30.01 to 30.99 in money.
 - A number has at most 18 digits, counting its column's decimal places. One that's larger, or finer
   than its column, is refused. Thousands separators and exponents aren't read.
 - A cell that no possible value fits is refused, so every row matches some case.
@@ -42,3 +44,32 @@
 - A file that isn't a valid table is refused and left alone. An empty file is a new table.
 - An export replaces only an earlier export or an empty file. It doesn't follow a link named `*.md`
   in the current folder to another place.
+
+### Marks
+- A reason is one line, and may be blank. `M` first says how many open conflicts the row has, or that
+  it has none, and doesn't cover later ones. Each `m` or `M` is one step to undo, and undoing any edit
+  brings back the marks that it took.
+- After `m` the selection keeps its place in the list, so the next finding comes under it.
+- Meant conflicts come last in the findings and the export, and their count is left out at zero. Only
+  an open conflict puts "conflict" beside a row. Marks change no outcome, trial, hidden row, gap or
+  offer of a merge.
+- A mark records which of its rows comes first, their outcomes and the conditions that they share, as
+  written. The conflict is meant exactly while the order and outcomes are the same and every shared
+  case fits those conditions. Otherwise it's open, says "Changed since it was marked" and shows the old
+  reason, and if it has a case outside the conditions, that's its example.
+- A mark is kept while its rows don't conflict. Marking the conflict anew replaces it.
+- Marks follow their rows as rows are added, moved and deleted. A deleted row's marks go, and a copy
+  has none.
+- After a merge, a conflict of the new row is meant exactly when each of its cases was in a meant
+  conflict of a merged row with the same other row, in the same order. It keeps their reasons, joined by
+  "; " if they differ, and leaves out a blank one. Its mark records what the new row shares with the
+  other. The merged rows' other marks go.
+- A mark's conditions follow a column's change as a row's cells do, and never cause it to be refused.
+  If they can't be kept, or one is on a column that's deleted, the mark goes, and the notice says how
+  many went.
+- Marks are saved in the table's file, and a table without any is written as it was before there were
+  marks. Rows that are changed, moved, added or deleted by hand are judged by the same rules on opening.
+  If a row's line is copied by hand, the first of the two has the marks.
+- If a column is changed by hand so that a mark's conditions can't be read, the mark goes on opening,
+  and the notice says how many went. The file keeps them until the next edit.
+- With 1,000 rows and 2,000 marks, an edit takes about as long as with none.
