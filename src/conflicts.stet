@@ -1,8 +1,14 @@
-// Finds the pairs of rows that match the same case and give it different outcomes.
-import ./regions { row_regions }
+// Finds the pairs of rows that match the same case and give it different outcomes, and says
+// which of them are meant.
+import ./regions { Region, find_uncovered, holds, region_of, row_regions }
 import ./rules { Table, is_case, matches }
 
-pub data Conflict { first: Size, second: Size, example: List<Int> }
+// A conflict is open unless it's meant.
+pub type Standing = unmarked | changed(old_reason: Text) | meant(reason: Text)
+
+pub data Conflict { first: Size, second: Size, example: List<Int>, standing: Standing = :unmarked }
+
+pub fn Conflict.is_meant(self) -> Bool { @standing is :meant(_) }
 
 pub spec fn disagree_on(table: Table, first: Int, second: Int, case: [Int]) -> Bool {
   0 <= first < second < table.rows.size
@@ -14,6 +20,24 @@ pub spec fn disagree_on(table: Table, first: Int, second: Int, case: [Int]) -> B
 
 pub spec fn is_listed(conflicts: [Conflict], first: Int, second: Int) -> Bool {
   any conflict in conflicts { conflict.first == first and conflict.second == second }
+}
+
+// `shared` has the cases that the two rows share.
+fn judge(table: Table, first: Size, second: Size, shared: Region) -> Conflict {
+  conflict = Conflict { first, second, example: shared.example() }
+  mark = table.marks.get((first, second)) else table.marks.get((second, first)) else return conflict
+
+  if find_uncovered(shared, [region_of(table.columns, mark.cells)]) is some(outside) {
+    return Conflict { first, second, example: outside, standing: :changed(mark.reason) }
+  }
+
+  is_same = table.marks.has((first, second))
+    and mark.outcomes.0 == table.rows[first].outcome
+    and mark.outcomes.1 == table.rows[second].outcome
+  Conflict {
+    ..conflict,
+    standing: if is_same { :meant(mark.reason) } else { :changed(mark.reason) },
+  }
 }
 
 pub fn find_conflicts(table: Table) -> List<Conflict> {
@@ -42,7 +66,7 @@ pub fn find_conflicts(table: Table) -> List<Conflict> {
 
       if row.outcome == table.rows[second].outcome { continue }
       shared = regions[first].shared_with(regions[second]) else continue
-      conflicts.push(Conflict { first, second, example: shared.example() })
+      conflicts.push(judge(table, first, second, shared))
     }
   }
 

@@ -1,4 +1,5 @@
 // Tables for tests, and a model that judges a small table by trying every one of its cases.
+import ./marks
 import ./notation
 import ./rules { Column, End, Range, Row, Table }
 
@@ -25,6 +26,13 @@ pub fn refunds(lines: [Str]) -> Table {
     Column { name: "Reason", kind: :choice(["damaged", "late", "unwanted"]) },
   ]
   table_of(columns, lines)
+}
+
+// The same, with these conflicts marked for these reasons. Their rows are counted from 1.
+pub fn marked(lines: [Str], meant: [(Int, Int, Str)]) -> Table {
+  var table = refunds(lines)
+  for (first, second, reason) in meant { marks.add(edit table, (first - 1, second - 1), reason) }
+  table
 }
 
 // The model below is written from the spec, and uses none of the program's matching. Its tables

@@ -21,7 +21,16 @@ pub data Column { name: Text, kind: Kind }
 pub type Cell = anything | range(Range) | one_of(List<Int>)
 pub data Row { cells: List<Cell>, outcome: Text }
 
-pub data Table { columns: List<Column> = [], rows: List<Row> = [] }
+// The positions of two rows.
+pub type Pair = (Size, Size)
+
+// What was signed off when a conflict was marked as meant. `cells` are the conditions that its rows
+// shared.
+pub data Mark { outcomes: (Text, Text), cells: List<Cell>, reason: Text }
+
+// A mark's key is where its rows are now. Like its outcomes, they're in the order that they had
+// when it was made, so the key's first row may since have been moved below its second.
+pub data Table { columns: List<Column> = [], rows: List<Row> = [], marks: Map<Pair, Mark> = Map() }
 
 pub spec fn is_above(value: Int, low: End?) -> Bool {
   end = low else return true
