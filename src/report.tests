@@ -1,4 +1,4 @@
-import ./helpers { Model, Rule, refunds }
+import ./helpers { Model, Rule, marked, refunds }
 import ./samples { Sample }
 
 test "an export has the rules, an example of each, and the findings" {
@@ -46,6 +46,21 @@ test "an export has the rules, an example of each, and the findings" {
     - **Gap:** No row covers Days >= 31; Amount < 10.
       Example: Days = 31, Amount = 0.00, Reason = damaged.
       No row matches it, so it has no outcome.
+
+    """
+}
+
+test "an export has a meant conflict's example and reason" {
+  table = marked(["<= 30 | * | * | refund", "* | * | * | deny"], [(1, 2, "See *policy* #4")])
+  expect findings_section(Review(table)) == """
+    ## Findings
+
+    0 conflicts, 0 hidden rows, 0 gaps, 1 meant.
+
+    - **Meant:** Row 1 says "refund" where row 2 says "deny".
+      Example: Days = 0, Amount = 0.00, Reason = damaged.
+      Row 1 matches it first, so it gets "refund".
+      Reason given: See \\*policy\\* \\#4
 
     """
 }

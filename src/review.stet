@@ -74,7 +74,7 @@ pub spec fn was_found(checked: Review, finding: Finding) -> Bool {
   }
 }
 
-// Returns all of the findings, in the order in which they're shown.
+// Returns all of the findings, in the order in which they're shown. Meant conflicts come last.
 pub fn Review.findings(self) -> List<Finding> {
   // Nothing is made up, and nothing that was found is left out.
   claim every finding in result { was_found(self, finding) }
@@ -87,7 +87,11 @@ pub fn Review.findings(self) -> List<Finding> {
   claim if @has_more_gaps { result.has(:more_gaps) }
   claim every merge in @merges { result.has(:merge(merge)) }
 
-  var findings = @conflicts.map(conflict => Finding.conflict(conflict))
+  var findings = List<Finding>()
+  for conflict in @conflicts {
+    if not conflict.is_meant() { findings.push(:conflict(conflict)) }
+  }
+
   for row, found in @reach {
     if found is :hidden(example) { findings.push(:hidden(row, example)) }
   }
@@ -95,6 +99,10 @@ pub fn Review.findings(self) -> List<Finding> {
   for gap in @gaps { findings.push(:gap(gap)) }
   if @has_more_gaps { findings.push(:more_gaps) }
   for merge in @merges { findings.push(:merge(merge)) }
+  for conflict in @conflicts {
+    if conflict.is_meant() { findings.push(:conflict(conflict)) }
+  }
+
   findings
 }
 

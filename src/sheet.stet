@@ -21,29 +21,32 @@ pub type Sheet {
 }
   // The findings on the screen are never out of date.
   claim @findings == @review.findings()
-  // Nor are the rows' marks.
-  claim are_marks_of(@statuses, @review)
+  // Nor are the rows' statuses.
+  claim are_statuses_of(@statuses, @review)
 
-spec fn is_in_conflict(found: [Conflict], row: Int) -> Bool {
-  any conflict in found { conflict.first == row or conflict.second == row }
+spec fn is_in_open_conflict(found: [Conflict], row: Int) -> Bool {
+  any conflict in found {
+    not conflict.is_meant() and (conflict.first == row or conflict.second == row)
+  }
 }
 
-// A hidden row is marked as that. Any other is marked just when it's either row of a conflict.
-spec fn are_marks_of(statuses: [Status], checked: Review) -> Bool {
+// A hidden row says so. Any other says "conflict" just when it's either row of an open one.
+spec fn are_statuses_of(statuses: [Status], checked: Review) -> Bool {
   statuses.size == checked.reach.size and every row, status in statuses {
     match status {
       :hidden => checked.reach[row] is :hidden(_)
-      :conflict => checked.reach[row] is :decides(_) and is_in_conflict(checked.conflicts, row)
-      :fine => checked.reach[row] is :decides(_) and not is_in_conflict(checked.conflicts, row)
+      :conflict => checked.reach[row] is :decides(_) and is_in_open_conflict(checked.conflicts, row)
+      :fine => checked.reach[row] is :decides(_) and not is_in_open_conflict(checked.conflicts, row)
     }
   }
 }
 
 fn statuses_of(checked: Review) -> List<Status> {
-  claim are_marks_of(result, checked)
+  claim are_statuses_of(result, checked)
 
   var statuses = List.filled(checked.table.rows.size, Status.fine)
   for conflict in checked.conflicts {
+    if conflict.is_meant() { continue }
     statuses[conflict.first] = :conflict
     statuses[conflict.second] = :conflict
   }

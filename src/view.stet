@@ -11,7 +11,8 @@ import ./wording
 
 fn finding_color(finding: Finding) -> Color {
   match finding {
-    :conflict(_) | :hidden(_, _) => :red
+    :conflict(conflict) => if conflict.is_meant() { :cyan } else { :red }
+    :hidden(_, _) => :red
     :gap(_) | :more_gaps => :yellow
     :merge(_) => :green
   }

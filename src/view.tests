@@ -1,6 +1,6 @@
 import random
 import ./editor { Editor, clear, down, escape, left, page_down, right }
-import ./helpers { refunds }
+import ./helpers { marked, refunds }
 import ./review { Review }
 import ./rules { Table }
 import ./samples { Sample, by_country }
@@ -25,6 +25,15 @@ test "choosing a finding shows its example, and marks its rows" {
   expect editor.shows("Example: Days = 5, Amount = 0.00, Reason = late.") and editor.shows("●3")
   editor.press(down)
   expect editor.shows("No row covers Days >= 61.") and not editor.shows("●")
+}
+
+test "only an open conflict is named beside its rows" {
+  var editor =
+    Editor(marked(["1 | * | * | a", "2 | * | * | b", "* | * | * | c"], [(1, 3, "Agreed")]))
+  expect editor.shows("1 ▸1 * * a 2 2 * * b conflict 3 * * * c conflict")
+  expect editor.shows("1 conflict, 0 hidden rows, 0 gaps, 1 meant")
+  editor.press("\t{down}")
+  expect editor.shows(`Meant Row 1 says "a" where row 3`) and editor.shows("Reason given: Agreed")
 }
 
 const roomy = (320, 40)

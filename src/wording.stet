@@ -1,4 +1,5 @@
 // Puts cases and findings into words, for the screen and for an export. People count rows from 1.
+import ./conflicts { Standing }
 import ./notation { cell_text, value_text }
 import ./review { Finding, Review }
 import ./rules { Cell, Column, Table, deciding_row, matches }
@@ -44,7 +45,7 @@ pub fn decision_text(table: Table, case: [Int]) -> Text {
 
 pub fn kind_name(finding: Finding) -> Str {
   match finding {
-    :conflict(_) => "Conflict"
+    :conflict(conflict) => if conflict.is_meant() { "Meant" } else { "Conflict" }
     :hidden(_, _) => "Hidden"
     :gap(_) | :more_gaps => "Gap"
     :merge(_) => "Merge"
@@ -64,6 +65,16 @@ pub fn headline(table: Table, finding: Finding) -> Text {
   }
 }
 
+fn mark_lines(standing: Standing) -> List<Text> {
+  match standing {
+    :unmarked => []
+    :meant("") => ["No reason was given."]
+    :meant(reason) => ["Reason given: {reason}"]
+    :changed("") => ["Changed since it was marked. No reason was given."]
+    :changed(reason) => ["Changed since it was marked. Old reason: {reason}"]
+  }
+}
+
 // Returns the sentences that back a finding up.
 pub fn evidence(table: Table, finding: Finding) -> List<Text> {
   // The example that's printed is the one that was found.
@@ -75,7 +86,9 @@ pub fn evidence(table: Table, finding: Finding) -> List<Text> {
   }
 
   if finding.example() is some(case) {
-    return [example_text(table.columns, case), decision_text(table, case)]
+    var lines: List<Text> = [example_text(table.columns, case), decision_text(table, case)]
+    if finding is :conflict(conflict) { lines.append(mark_lines(conflict.standing)) }
+    return lines
   }
 
   :merge(merge) = finding else return []
@@ -100,11 +113,13 @@ pub fn trial(table: Table, case: [Int]) -> List<Text> {
   lines
 }
 
-// Counts the findings, as in "2 conflicts, 0 hidden rows, 1 gap".
+// Counts the findings, as in "2 conflicts, 0 hidden rows, 1 gap, 8 meant".
 pub fn summary(checked: Review) -> Text {
   hidden = checked.reach.count(found => found is :hidden(_))
-  conflicts = checked.conflicts.size.with_noun("conflict", "conflicts")
+  meant = checked.conflicts.count(conflict => conflict.is_meant())
+  open = (checked.conflicts.size - meant).with_noun("conflict", "conflicts")
   gaps = checked.gaps.size.with_noun("gap", "gaps")
   over = if checked.has_more_gaps { "over " } else { "" }
-  "{conflicts}, {hidden.with_noun("hidden row", "hidden rows")}, {over}{gaps}"
+  counts = "{open}, {hidden.with_noun("hidden row", "hidden rows")}, {over}{gaps}"
+  if meant == 0 { counts } else { "{counts}, {meant} meant" }
 }

@@ -1,4 +1,4 @@
-import ./helpers { refunds }
+import ./helpers { marked, refunds }
 import ./samples { Sample }
 
 fn described(table: Table) -> List<Text> {
@@ -36,6 +36,29 @@ test "a conflict's example names the row that really decides it" {
   conflict = Review(table).conflicts[2]
   expect (conflict.first, conflict.second) == (1, 2)
   expect evidence(table, :conflict(conflict))[1] == `Row 1 matches it first, so it gets "credit".`
+}
+
+test "meant conflicts come last with their reasons, and a changed one says so" {
+  lines = ["1 | * | * | a", "2 | * | * | a", "< 9 | * | * | b"]
+  var table = marked(lines, [(1, 3, "Agreed"), (2, 3, "")])
+  expect summary(Review(table)) == "0 conflicts, 0 hidden rows, 1 gap, 2 meant"
+  expect Review(table).findings().map(finding => copy kind_name(finding))
+    == ["Gap", "Merge", "Meant", "Meant"]
+  expect described(table).last_items(8) == [
+    `Meant: Row 1 says "a" where row 3 says "b".`,
+    "Example: Days = 1, Amount = 0.00, Reason = damaged.",
+    `Row 1 matches it first, so it gets "a".`,
+    "Reason given: Agreed",
+    `Meant: Row 2 says "a" where row 3 says "b".`,
+    "Example: Days = 2, Amount = 0.00, Reason = damaged.",
+    `Row 2 matches it first, so it gets "a".`,
+    "No reason was given.",
+  ]
+
+  table.rows[2].outcome = "c"
+  expect summary(Review(table)) == "2 conflicts, 0 hidden rows, 1 gap"
+  expect described(table)[3] == "Changed since it was marked. Old reason: Agreed"
+  expect described(table)[7] == "Changed since it was marked. No reason was given."
 }
 
 test "a list of gaps that's cut short says so" {
