@@ -3,6 +3,7 @@ import ./columns
 import ./forms { ColumnKind, Form, Refusal }
 import ./merges { Merge }
 import ./review { Finding }
+import ./rows
 import ./rules { Cell, Row, Table, is_case, outcome }
 import ./sheet { Sheet }
 
@@ -127,7 +128,7 @@ pub fn App.delete_row(edit self) {
   require @has_rows()
 
   var table = copy @table()
-  _ = table.rows.remove(@cursor.row)
+  rows.remove(edit table, @cursor.row)
   @change(table, @cursor, "Deleted row {@cursor.row + 1}")
 }
 
@@ -136,7 +137,7 @@ pub fn App.move_row(edit self, step: Int) {
   (from, to) = (@cursor.row, @cursor.row + step)
   if not 0 <= to < @table().rows.size { return }
   var table = copy @table()
-  table.rows.swap(from, to)
+  rows.exchange(edit table, from, to)
   @change(table, Cursor { ..@cursor, row: to }, "Swapped rows {from + 1} and {to + 1}")
 }
 
@@ -185,7 +186,7 @@ fn App.apply_form(edit self, form: Form) {
   var table = copy @table()
   match form.purpose {
     :add_row(at) => {
-      table.rows.insert(at, form.row(table.columns))
+      rows.insert(edit table, at, form.row(table.columns))
       @change(table, Cursor { ..@cursor, row: at }, "Added row {at + 1}")
     }
     :edit_row(at) => {
