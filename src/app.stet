@@ -6,6 +6,7 @@ import ./review { Finding }
 import ./rows
 import ./rules { Cell, Row, Table, is_case, outcome }
 import ./sheet { Sheet }
+import ./wording
 
 // `column` is one past the conditions when the cursor is on the outcome.
 pub data Cursor { row: Size = 0, column: Size = 0, finding: Size = 0 }
@@ -174,12 +175,19 @@ pub fn App.start_editing_column(edit self) {
   @form = forms.edit_column(@table(), @cursor.column)
 }
 
+// The count of lost marks comes first, so that a column's long name can't push it off the screen.
+fn App.change_column(edit self, take table: Table, change: Str) {
+  lost = @table().marks.size - table.marks.size
+  @change(table, @cursor, change)
+  if lost > 0 { @notice = "{wording.lost_marks_text(lost)} {@notice}" }
+}
+
 pub fn App.delete_column(edit self) {
   require @is_on_condition()
 
   var table = copy @table()
   columns.remove(edit table, @cursor.column)
-  @change(table, @cursor, "Deleted the column {@table().columns[@cursor.column].name}")
+  @change_column(table, "Deleted the column {@table().columns[@cursor.column].name}")
 }
 
 fn App.apply_form(edit self, form: Form) {
@@ -204,7 +212,7 @@ fn App.apply_form(edit self, form: Form) {
         fail Refusal { field: none, message: e.message }
       }
 
-      @change(changed, @cursor, "Changed the column {column.name}")
+      @change_column(changed, "Changed the column {column.name}")
     }
     :try_case => {}
   }

@@ -1,7 +1,7 @@
-// Adds, removes and redefines a table's columns, and carries the rows' cells along.
+// Adds, removes and redefines a table's columns, and carries the rows' and the marks' cells along.
 import ./meaning { is_same_number }
 import ./notation { are_distinct, cell_text, is_same_name, problem }
-import ./rules { Cell, Column, End, Places, Range, Table, outcome }
+import ./rules { Cell, Column, End, Mark, Pair, Places, Range, Table, outcome }
 
 // Every row accepts anything in a new column, so no outcome changes.
 pub fn add(edit table: Table, at: Size, take column: Column) {
@@ -13,11 +13,15 @@ pub fn add(edit table: Table, at: Size, take column: Column) {
 
   table.columns.insert(at, column)
   for edit row in table.rows { row.cells.insert(at, :anything) }
+  for _, edit mark in table.marks { mark.cells.insert(at, :anything) }
 }
 
+// A mark with a condition on the column goes, since it would cover more without that.
 pub fn remove(edit table: Table, at: Size) {
   _ = table.columns.remove(at)
   for edit row in table.rows { _ = row.cells.remove(at) }
+  table.marks.retain((_, mark) => mark.cells[at] == :anything)
+  for _, edit mark in table.marks { _ = mark.cells.remove(at) }
 }
 
 spec fn has_name(names: [Text], name: Text) -> Bool {
@@ -106,6 +110,19 @@ fn carry_cell(cell: Cell, before: Column, after: Column) -> Cell {
   }
 }
 
+// Leaves out each mark whose cell can't keep its meaning.
+fn carry_marks(marks: Map<Pair, Mark>, at: Size, before: Column, after: Column) -> Map<Pair, Mark> {
+  var carried = Map<Pair, Mark>()
+  for pair, mark in marks {
+    cell = carry_cell(mark.cells[at], before, after) catch _ { continue }
+    var kept = copy mark
+    kept.cells[at] = cell
+    carried[pair] = kept
+  }
+
+  carried
+}
+
 // Fails if any row's cell can't keep its meaning.
 pub fn redefined(table: Table, at: Size, column: Column) -> Table {
   claim if succeeds { result.columns == table.columns.with_item_at(at, column) }
@@ -117,7 +134,8 @@ pub fn redefined(table: Table, at: Size, column: Column) -> Table {
     }
   }
 
-  var changed = copy table
+  marks = carry_marks(table.marks, at, table.columns[at], column)
+  var changed = Table { ..table, marks }
   changed.columns[at] = column
   for index, row in table.rows {
     changed.rows[index].cells[at] = carry_cell(row.cells[at], table.columns[at], column) catch e {

@@ -1,6 +1,6 @@
 import random
 import ./editor { Editor, clear, down, right }
-import ./helpers { refunds }
+import ./helpers { marked, refunds, row_of }
 import ./rules { outcome }
 import ./samples { Heading, Sample, draw_heading, exact, steps_text }
 import ./table_file
@@ -163,4 +163,58 @@ test "an end that gets too long for more decimal places is refused" {
   var editor = Editor(refunds(["< 100000000000000000 | * | * | refund"]))
   editor.press("e{down}{clear}{each(1, 2, 18)}\r")
   expect editor.shows("change row 1 first: 100000000000000000 is too large")
+}
+
+// The rows share "< 30 | * | late".
+fn with_one_mark() -> Editor {
+  Editor(marked(["< 30 | * | * | refund", "* | * | late | deny"], [(1, 2, "Agreed")]))
+}
+
+fn marked_cells(editor: Editor) -> Text {
+  table = editor.app.table()
+  notation.cell_texts(table.columns, table.marks[(0, 1)].cells).join(" | ")
+}
+
+test "a mark's conditions follow a new place, a renamed or moved choice and a new column" {
+  var editor = with_one_mark()
+  editor.press("e{down}{clear}1\r{right}{right}e{down}{clear}damaged, delayed, unwanted\r")
+  editor.press("e{down}{clear}delayed, fraud\rnWeight\r\r\r")
+  expect marked_cells(editor) == "< 30 | * | delayed | *"
+  expect editor.shows("0 conflicts") and editor.shows("1 meant") and not editor.shows("went")
+}
+
+test "a mark takes in a new choice only where it says *" {
+  (cell, counts) = each(("*", "1 meant"), ("damaged, late, unwanted", "1 conflict"))
+  var table = marked(["1 | * | {cell} | refund", "* | * | * | deny"], [(1, 2, "")])
+  table.rows[0].cells[2] = :anything
+  var editor = Editor(table)
+  editor.press("{right}{right}e{down}, fraud\r")
+  expect editor.shows(counts)
+}
+
+test "a deleted column takes the marks that have a condition on it" {
+  var editor = with_one_mark()
+  editor.press("{right}D")
+  expect marked_cells(editor) == "< 30 | late" and not editor.shows("went")
+  editor.press("D")
+  expect editor.app.table().marks.is_empty()
+  expect editor.shows("1 mark went. Deleted the column Reason.")
+  editor.press("uu")
+  expect editor.app.table() == with_one_mark().app.table()
+}
+
+test "a mark that can't be kept goes, and doesn't stop the change" {
+  var table = marked(["< 30 | > 9.50 | late | refund", "* | * | * | deny"], [(1, 2, "")])
+  table.rows[0] = row_of(table.columns, "* | * | * | refund")
+  var editor = Editor(table)
+  editor.press(
+    each(
+      "e{down}{down}{clear}>= 30\r",
+      "{right}e{down}{clear}0\r",
+      "{right}{right}e{down}{clear}damaged, unwanted\r",
+    )
+  )
+  expect editor.shows("1 mark went. Changed the column") and editor.app.table().marks.is_empty()
+  editor.press("u")
+  expect editor.app.table() == table
 }

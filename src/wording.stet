@@ -113,6 +113,8 @@ pub fn trial(table: Table, case: [Int]) -> List<Text> {
   lines
 }
 
+pub fn lost_marks_text(count: Size) -> Text { "{count.with_noun("mark", "marks")} went." }
+
 // Counts the findings, as in "2 conflicts, 0 hidden rows, 1 gap, 8 meant".
 pub fn summary(checked: Review) -> Text {
   hidden = checked.reach.count(found => found is :hidden(_))
