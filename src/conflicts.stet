@@ -40,6 +40,16 @@ fn judge(table: Table, first: Size, second: Size, shared: Region) -> Conflict {
   }
 }
 
+// Returns none unless the two rows have a conflict that's meant, in this order.
+pub fn reason_if_meant(table: Table, first: Size, second: Size) -> Text? {
+  if first >= second or not table.marks.has((first, second)) { return none }
+  (a, b) = (table.rows[first], table.rows[second])
+  if a.outcome == b.outcome { return none }
+  shared = try region_of(table.columns, a.cells).shared_with(region_of(table.columns, b.cells))
+  :meant(reason) = judge(table, first, second, shared).standing else return none
+  reason
+}
+
 pub fn find_conflicts(table: Table) -> List<Conflict> {
   claim every conflict in result {
     disagree_on(table, conflict.first, conflict.second, conflict.example)

@@ -1,8 +1,11 @@
 // Finds the pairs of rows that one row could replace without changing any case's outcome.
+import ./conflicts { reason_if_meant }
+import ./marks
 import ./reach { Reach }
 import ./regions {
   Region, are_regions_of, find_uncovered, holds, is_in_any, region_of, row_regions,
 }
+import ./rows
 import ./rules { Cell, End, Range, Row, Table, deciding_row, is_case, matches, outcome }
 
 // The first row gets these cells, and the second is removed.
@@ -22,13 +25,37 @@ pub spec fn is_safe(table: Table, merge: Merge) -> Bool {
   }
 }
 
+// Returns the reasons of the meant conflicts that the merged rows had with another, if those took
+// in all that the new row shares with it. One counts only if the rows stay in the same order.
+fn inherited_reason(table: Table, merge: Merge, other: Size) -> Text? {
+  var reasons = List<Text>(), covers = List<Region>()
+  for row in [merge.first, merge.second] {
+    (first, second) = if other < merge.first { (other, row) } else { (row, other) }
+    reason = reason_if_meant(table, first, second) else continue
+    if not reason.is_empty() { reasons.push_unique(reason) }
+    covers.push(region_of(table.columns, table.rows[row].cells))
+  }
+
+  if covers.is_empty() { return none }
+  joined = region_of(table.columns, merge.cells)
+  shared = try joined.shared_with(region_of(table.columns, table.rows[other].cells))
+  if is_covered(shared, covers) { reasons.join("; ") } else { none }
+}
+
 pub fn apply(table: Table, merge: Merge) -> Table {
   require merge.second < table.rows.size
   claim result.columns == table.columns and result.rows == rows_after(table.rows, merge)
 
   var merged = copy table
   merged.rows[merge.first].cells = merge.cells
-  _ = merged.rows.remove(merge.second)
+  merged.marks.retain((pair, _) => pair.0 != merge.first and pair.1 != merge.first)
+  for other in 0..table.rows.size {
+    if other == merge.first or other == merge.second { continue }
+    reason = inherited_reason(table, merge, other) else continue
+    marks.add(edit merged, (min(other, merge.first), max(other, merge.first)), reason)
+  }
+
+  rows.remove(edit merged, merge.second)
   merged
 }
 
