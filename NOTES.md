@@ -70,6 +70,7 @@ None.
 - Marks are saved in the table's file, and a table without any is written as it was before there were
   marks. Rows that are changed, moved, added or deleted by hand are judged by the same rules on opening.
   If a row's line is copied by hand, the first of the two has the marks.
-- If a column is changed by hand so that a mark's conditions can't be read, the mark goes on opening,
-  and the notice says how many went. The file keeps them until the next edit.
+- If a change by hand takes away a mark's row, or leaves its conditions unreadable, the mark goes on
+  opening, and the notice says how many went. The file keeps them until the next edit. Two marks for one
+  pair of rows make a file invalid.
 - With 1,000 rows and 2,000 marks, an edit takes about as long as with none.

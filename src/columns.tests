@@ -50,7 +50,7 @@ fn reasons_after(choices: Str) -> Text {
   var editor = with_one_row()
   editor.press("{right}{right}e{down}{clear}{choices}\r")
   if editor.app.form?.refusal is some(refusal) { return refusal.message }
-  expect table_file.decode(table_file.encode(editor.app.table())) == editor.app.table()
+  expect table_file.decode(table_file.encode(editor.app.table())).table == editor.app.table()
   editor.app.sheet.texts[0][2]
 }
 

@@ -3,7 +3,7 @@ import file_changes { Snapshot }
 import io
 import ./report
 import ./rules { Table }
-import ./table_file
+import ./table_file { Contents }
 
 pub data Failure { message: Text }
 
@@ -22,8 +22,8 @@ pub type Store {
 }
 
 // A file that's missing or empty is an empty table, and is written at the first change.
-pub fn open(path: Path) -> (Table, Store) {
-  claim if succeeds { result.1.table == result.0 }
+pub fn open(path: Path) -> (Contents, Store) {
+  claim if succeeds { result.1.table == result.0.table }
 
   // A file that can't be read or understood is never taken for a new table, and then saved over.
   claim if succeeds {
@@ -38,15 +38,15 @@ pub fn open(path: Path) -> (Table, Store) {
     fail Failure { message: "can't read the table: {e}" }
   }
 
-  table = match known.bytes {
+  contents = match known.bytes {
     some(bytes) if not bytes.is_empty() => table_file.decode(bytes) catch e {
       fail Failure { message: "that file doesn't hold a valid table: {e.message}" }
     }
-    else => Table {}
+    else => Contents {}
   }
 
-  store = Store { known: Frozen.of(known), table: proof_only(table) }
-  (table, store)
+  store = Store { known: Frozen.of(known), table: proof_only(contents.table) }
+  (contents, store)
 }
 
 fn state_after(error: io.Error) -> SaveState {

@@ -13,6 +13,7 @@ import ./files { Failure, Store }
 import ./report
 import ./table_file
 import ./view
+import ./wording
 
 // Edits a table of business rules, and finds its gaps and contradictions.
 data Options {
@@ -87,8 +88,13 @@ fn run(options: Options) -> ui.Ending {
   path = options.file.path()
   file_name: Text = options.file.text().cut_last('/').1 else options.file.text()
   report_path: Path = if options.report is some(file) { file.path() } else { "./{file_name}.md" }
-  (table, store) = files.open(path)
-  var state = State { app: App(table), store }
+  (contents, store) = files.open(path)
+  var state = State { app: App(contents.table), store }
+  if contents.lost_marks > 0 {
+    lost = wording.lost_marks_text(contents.lost_marks)
+    state.app.notice = "{lost} Rows or columns were changed in the file."
+  }
+
   (ending, received) = terminal.full_screen(time_to_stop, screen => with ScreenIo = screen.io() {
     ui.run(edit state, (edit draft, edit provider) => with ui.View = edit provider {
       respond(edit draft, path, report_path, file_name)

@@ -64,7 +64,7 @@ test "an edit is saved, even if the key that quits comes with it" {
     table_file.encode(refunds(["1 | * | * | a", "2 | * | * | b"])).into_bytes()
   Stdin.after(1s, "d{each("q", "\x03")}")
   _ = main()
-  expect table_file.decode(Fs.files["rules.json"]) == refunds(["2 | * | * | b"])
+  expect table_file.decode(Fs.files["rules.json"]).table == refunds(["2 | * | * | b"])
 }
 
 test "a table that can't be saved is printed at the end" {
@@ -80,5 +80,5 @@ test "an empty file is a new table" {
   run_as_written()
   Fs.files["rules.json"] = []
   Stdin.after(1s, "arefund\rq")
-  expect main() == 0 and table_file.decode(Fs.files["rules.json"]).rows.size == 1
+  expect main() == 0 and table_file.decode(Fs.files["rules.json"]).table.rows.size == 1
 }

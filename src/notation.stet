@@ -12,14 +12,20 @@ pub data Problem { message: Text }
 
 pub fn problem(take message: Text) -> Problem { Problem { message } }
 
-// Reads the name of a column or a choice, or an outcome. `what` is for the message.
-fn read_name(text: Str, what: Str) -> Text {
-  name = unicode.trim(text)
-  if name.is_empty() { fail problem("{what} can't be blank") }
-  if name.chars.any(char => char.is_unsafe_to_print()) {
+// Reads one line of the user's own words. `what` is for the message.
+fn read_words(text: Str, what: Str) -> Text {
+  words = unicode.trim(text)
+  if words.chars.any(char => char.is_unsafe_to_print()) {
     fail problem("{what} can't have control characters")
   }
 
+  words
+}
+
+// Reads the name of a column or a choice, or an outcome.
+fn read_name(text: Str, what: Str) -> Text {
+  name = read_words(text, what)
+  if name.is_empty() { fail problem("{what} can't be blank") }
   name
 }
 
@@ -38,6 +44,8 @@ pub spec fn are_distinct(names: [Text]) -> Bool {
 }
 
 pub fn read_outcome(text: Str) -> Text { read_name(text, "the outcome") }
+
+pub fn read_reason(text: Str) -> Text { read_words(text, "the reason") }
 
 pub fn read_column_name(text: Str, others: [Column]) -> Text {
   name = read_name(text, "the name")

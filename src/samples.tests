@@ -153,7 +153,7 @@ pub fn Sample.table(self) -> Table {
     none => `{"kind":"choice","name":"` + heading.name + `","choices":"` + heading.allowed + `"}`
   })
 
-  table_file.decode("\{\"columns\":[{columns.join(",")}],\"rows\":{json.encode(@lines)}}")
+  table_file.decode("\{\"columns\":[{columns.join(",")}],\"rows\":{json.encode(@lines)}}").table
 }
 
 Line is json.Json

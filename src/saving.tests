@@ -4,7 +4,7 @@ import server/scenarios {
   HostProcess, becomes_true, power_loss, read_file, set_disk_fault, start_command, wait, write_file,
 }
 import ./editor { Editor, clear, down }
-import ./helpers { refunds }
+import ./helpers { marked, refunds }
 import ./main
 import ./report
 import ./review { Review }
@@ -37,6 +37,18 @@ test "an edit that's on the screen survives a power cut" with scenarios {
     press(open_editor(), "d", "Deleted row 1")
     power_loss()
     expect read_file("rules.json") == saved(three_rows[1..])
+  })
+}
+
+test "I'm told of marks that went on opening, and the file is left alone" with scenarios {
+  scenarios.run(main.main, autostart: false, () => {
+    table = marked(["1 | * | * | a", "* | * | * | b"], [(1, 2, "Agreed")])
+    text = table_file.encode(table).replace(`"name":"Days"`, `"name":"Weeks"`)
+    write_file("rules.json", text)
+    editor = open_editor()
+    press(editor, "", "1 mark went.")
+    editor.type_text("q")
+    expect editor.wait_for_exit(5s) == 0 and read_file("rules.json") == text
   })
 }
 

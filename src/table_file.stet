@@ -3,16 +3,27 @@
 import json { Json }
 import ./meaning { is_limited_to, is_read_as }
 import ./notation { Problem, problem }
-import ./rules { Column, Places, Row, Table }
+import ./rules { Cell, Column, Mark, Pair, Places, Row, Table }
 
 data SavedNumbers { name: Text, decimal_places: Places = 0, allowed: Text = "*" }
 data SavedChoices { name: Text, choices: Text }
 type SavedColumn = number(SavedNumbers) | choice(SavedChoices)
-data SavedRow { cells: List<Text>, outcome: Text }
-data SavedTable { columns: List<SavedColumn>, rows: List<SavedRow> }
+data SavedRow { cells: List<Text>, outcome: Text, id: Int? = none }
+
+// A mark names its rows by their ids and its conditions by their columns, and not by position, so
+// that it still follows them if the file is edited by hand. Only a row with a mark has an id.
+data SavedMark {
+  row_ids: (Int, Int),
+  outcomes: (Text, Text),
+  conditions: Map<Text, Text>,
+  reason: Text,
+}
+
+data SavedTable { columns: List<SavedColumn>, rows: List<SavedRow>, marks: List<SavedMark> = [] }
 
 SavedColumn is Json { tag = :member("kind") }
 SavedRow is Json
+SavedMark is Json
 SavedTable is Json { is_saved = true }
 
 fn save_column(column: Column) -> SavedColumn {
@@ -29,21 +40,44 @@ fn save_column(column: Column) -> SavedColumn {
   }
 }
 
+fn row_id(at: Size) -> Int { at + 1 }
+
+fn save_mark(columns: [Column], pair: Pair, mark: Mark) -> SavedMark {
+  var conditions = Map<Text, Text>()
+  for at, cell in mark.cells {
+    if cell != :anything {
+      conditions[columns[at].name] = notation.cell_text(columns[at], cell)
+    }
+  }
+
+  SavedMark {
+    row_ids: (row_id(pair.0), row_id(pair.1)),
+    outcomes: mark.outcomes,
+    conditions,
+    reason: mark.reason,
+  }
+}
+
 fn json_list(items: [Text]) -> Text {
   if items.is_empty() { "[]" } else { "[\n    {items.join(",\n    ")}\n  ]" }
 }
 
-// Each column and each row gets one line.
+// Each column, row and mark gets one line.
 pub fn encode(table: Table) -> Text {
   columns = table.columns.map(column => json.encode(save_column(column)))
-  rows = table.rows.map(row => {
+  pairs = table.marks.keys().sorted()
+  marked_rows = Set.of(pairs.flat_map(pair => [pair.0, pair.1]))
+  rows = List.filled_by(table.rows.size, at => {
     json.encode(SavedRow {
-      cells: notation.cell_texts(table.columns, row.cells),
-      outcome: row.outcome,
+      cells: notation.cell_texts(table.columns, table.rows[at].cells),
+      outcome: table.rows[at].outcome,
+      id: if marked_rows.has(at) { row_id(at) } else { none },
     })
   })
 
-  "\{\n  \"columns\": {json_list(columns)},\n  \"rows\": {json_list(rows)}\n}\n"
+  marks = pairs.map(pair => json.encode(save_mark(table.columns, pair, table.marks[pair])))
+  rest: Text = if marks.is_empty() { "" } else { ",\n  \"marks\": {json_list(marks)}" }
+  "\{\n  \"columns\": {json_list(columns)},\n  \"rows\": {json_list(rows)}{rest}\n}\n"
 }
 
 fn read_column(saved: SavedColumn, others: [Column]) -> Column {
@@ -81,7 +115,38 @@ fn read_row(saved: SavedRow, columns: [Column]) -> Row {
   row
 }
 
-pub fn decode(bytes: [u8]) -> Table fails Problem {
+// Returns none if the columns have been changed by hand, so that a condition can't be kept.
+fn read_conditions(conditions: Map<Text, Text>, columns: [Column]) -> List<Cell>? {
+  var cells = List.filled(columns.size, Cell.anything)
+  for name, text in conditions {
+    at = columns.find_where(column => column.name == name)
+      else columns.find_where(column => notation.is_same_name(column.name, name))
+      else return none
+    cells[at] = notation.read_cell(columns[at], text) catch _ { return none }
+  }
+
+  cells
+}
+
+// Adds the mark, unless it has lost a row or a condition. `positions` has the row for each id.
+fn read_mark(saved: SavedMark, positions: Map<Int, Size>, edit table: Table) {
+  outcomes = (notation.read_outcome(saved.outcomes.0), notation.read_outcome(saved.outcomes.1))
+  reason = notation.read_reason(saved.reason)
+  first = positions.get(saved.row_ids.0) else return
+  second = positions.get(saved.row_ids.1) else return
+  cells = read_conditions(saved.conditions, table.columns) else return
+  if first == second { fail problem("it needs two different rows") }
+  if table.marks.has((first, second)) or table.marks.has((second, first)) {
+    fail problem("its rows already have a mark")
+  }
+
+  table.marks[(first, second)] = Mark { outcomes, cells, reason }
+}
+
+// `lost_marks` counts the marks in the file that the table doesn't have.
+pub data Contents { table: Table = Table {}, lost_marks: Size = 0 }
+
+pub fn decode(bytes: [u8]) -> Contents fails Problem {
   saved = json.decode_saved<SavedTable>(bytes) catch e { fail problem("{e}") }
   var table = Table {}
   for at, saved_column in saved.columns {
@@ -92,10 +157,20 @@ pub fn decode(bytes: [u8]) -> Table fails Problem {
     table.columns.push(column)
   }
 
+  var positions = Map<Int, Size>()
   for at, saved_row in saved.rows {
     row = read_row(saved_row, table.columns) catch e { fail problem("row {at + 1}: {e.message}") }
     table.rows.push(row)
+
+    // A line that was copied by hand repeats an id, and a copy has no marks.
+    if saved_row.id is some(id) and not positions.has(id) { positions[id] = at }
   }
 
-  table
+  for at, saved_mark in saved.marks {
+    read_mark(saved_mark, positions, edit table) catch e {
+      fail problem("mark {at + 1}: {e.message}")
+    }
+  }
+
+  Contents { lost_marks: saved.marks.size - table.marks.size, table }
 }

@@ -1,4 +1,6 @@
-import ./helpers { Model, Rule, refunds }
+import ./conflicts { find_conflicts }
+import ./helpers { Model, Rule, marked, refunds }
+import ./marks
 import ./rules
 import ./samples { Sample }
 import ./values
@@ -24,17 +26,17 @@ fn refusal(from: Str, to: Str) -> Text {
 
 test "the file has a line for each column and row" {
   table = refunds(["<30 | >9.5 and <=20 | late, damaged | refund"])
-  expect encode(table) == saved_refunds and decode(saved_refunds) == table
+  expect encode(table) == saved_refunds and decode(saved_refunds).table == table
 }
 
 test "a table reads back as it was" (drawn: List<Rule>) {
   table = Model(drawn).table
-  expect decode(encode(table)) == table
+  expect decode(encode(table)).table == table
 }
 
 test "a table of any columns reads back" (seed: u64) {
   table = Sample(seed).table()
-  expect decode(encode(table)) == table
+  expect decode(encode(table)).table == table
 }
 
 test "any decimal places and range read back" (places: Places, range: rules.Range) {
@@ -51,7 +53,7 @@ test "any decimal places and range read back" (places: Places, range: rules.Rang
   if values.in_range(range) is none {
     expect decode(encode(table)) fails Problem { .. }
   } else {
-    expect decode(encode(table)) == table
+    expect decode(encode(table)).table == table
   }
 }
 
@@ -63,7 +65,7 @@ test "any names that can be typed read back" (typed: Text) {
     rows: [Row { cells: [:one_of([0])], outcome: name }],
   }
 
-  expect decode(encode(table)) == table
+  expect decode(encode(table)).table == table
 }
 
 test "a mistake in the file is refused, with its place" {
@@ -76,4 +78,75 @@ test "a mistake in the file is refused, with its place" {
 
 test "a field that a save would drop is refused" {
   expect refusal(`"outcome"`, `"note":"ask Kim","outcome"`).starts_with(`"rows[0].*": isn't known`)
+}
+
+fn with_a_mark() -> Table {
+  marked(["<= 30 | * | * | a", "99 | * | * | c", "* | * | late | b"], [(1, 3, `It's "fine"`)])
+}
+
+const first_row = `{"cells":["<= 30","*","*"],"outcome":"a","id":1}`
+const plain_row = `{"cells":["99","*","*"],"outcome":"c"}`
+const last_row = `{"cells":["*","*","late"],"outcome":"b","id":3}`
+
+const saved_mark = `{"row_ids":[1,3],"outcomes":["a","b"],`
+  + `"conditions":{"Days":"<= 30","Reason":"late"},"reason":"It's \"fine\""}`
+
+fn file_of(rows: [Str], saved_marks: [Str] = [saved_mark]) -> Text {
+  saved_refunds.cut_text(`"rows"`).0
+    + "\"rows\": [\n    {rows.join(",\n    ")}\n  ],\n"
+    + "  \"marks\": [\n    {saved_marks.join(",\n    ")}\n  ]\n}\n"
+}
+
+test "a mark has a line of its own, and just its rows get ids" {
+  text = file_of([first_row, plain_row, last_row])
+  expect encode(with_a_mark()) == text and decode(text) == Contents { table: with_a_mark() }
+}
+
+test "any table's marks read back, with any reason that can be typed" (seed: u64, typed: Text) {
+  reason = notation.read_reason(typed) catch _ { return }
+  var table = Sample(seed).table()
+  for found in find_conflicts(table) { marks.add(edit table, (found.first, found.second), reason) }
+  expect decode(encode(table)) == Contents { table }
+}
+
+fn standings(text: Str) -> List<conflicts.Standing> {
+  find_conflicts(decode(text).table).map(conflict => conflict.standing)
+}
+
+test "marks follow rows that are added, copied, moved or changed by hand" {
+  reason = `It's "fine"`
+  expect standings(file_of([plain_row, first_row, last_row])) == [:unmarked, :meant(reason)]
+  expect standings(file_of([first_row, first_row, last_row])) == [:meant(reason), :unmarked]
+  expect standings(file_of([last_row, first_row])) == [:changed(reason)]
+  expect standings(file_of([first_row.replace("30", "29"), last_row])) == [:meant(reason)]
+  expect standings(file_of([first_row.replace("30", "31"), last_row])) == [:changed(reason)]
+}
+
+test "a row that's deleted by hand doesn't leave its marks to the next one" {
+  contents = decode(file_of([`{"cells":["5","*","*"],"outcome":"a"}`, plain_row, last_row]))
+  expect contents.table.marks.is_empty() and contents.lost_marks == 1
+}
+
+test "a mark goes if a column that's changed by hand can't keep it" {
+  text = file_of([first_row.replace("<= 30", "*"), last_row])
+  (from, to) = each((`"name":"Days"`, `"name":"Weeks"`), (">= 0", "> 30"))
+  contents = decode(text.replace(from, to))
+  expect contents.table.marks.is_empty() and contents.lost_marks == 1
+  expect decode(text.replace("Amount", "Price").replace(`:"Days"`, `:"DAYS"`)).lost_marks == 0
+}
+
+test "a mistake in a mark is refused, with its place" {
+  (from, to, message) = each(
+    ("[1,3]", "[1,3]", "mark 2: its rows already have a mark"),
+    ("[1,3]", "[3,1]", "mark 2: its rows already have a mark"),
+    ("[1,3]", "[1,1]", "mark 2: it needs two different rows"),
+    ("It's", `\u001b`, "mark 2: the reason can't have control characters"),
+  )
+  text = file_of([first_row, last_row], [saved_mark, saved_mark.replace(from, to)])
+  _ = decode(text) catch e {
+    expect e.message == message
+    return
+  }
+
+  panic("it was accepted")
 }

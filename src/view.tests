@@ -250,7 +250,7 @@ test "whatever is pressed, the findings are those of the table, and undo restore
     }
 
     if editor.session.has_quit() { return }
-    reopened = table_file.decode(table_file.encode(editor.app.table()))
+    reopened = table_file.decode(table_file.encode(editor.app.table())).table
     expect reopened == editor.app.table()
     expect editor.app.sheet.findings == Review(reopened).findings()
   }
