@@ -1,6 +1,8 @@
 // The state of the editor, and what the user can do to it. This module knows nothing of the screen.
 import ./columns
+import ./conflicts { Conflict }
 import ./forms { ColumnKind, Form, Refusal }
+import ./marks
 import ./merges { Merge }
 import ./review { Finding }
 import ./rows
@@ -190,6 +192,33 @@ pub fn App.delete_column(edit self) {
   @change_column(table, "Deleted the column {@table().columns[@cursor.column].name}")
 }
 
+// Asks for a reason to mark an open conflict, or removes a meant one's mark.
+pub fn App.toggle_mark(edit self, conflict: Conflict) {
+  whose = "rows {conflict.first + 1} and {conflict.second + 1}"
+  if conflict.is_meant() {
+    var table = copy @table()
+    table.marks.swap_remove(conflict.pair())
+    @change(table, @cursor, "Removed the mark of {whose}")
+  } else {
+    @form = forms.mark([conflict.pair()], whose)
+  }
+}
+
+pub fn App.start_marking_row(edit self) {
+  require @has_rows()
+
+  row = @cursor.row
+  open = @sheet.review.conflicts.filter(conflict => {
+    not conflict.is_meant() and (conflict.first == row or conflict.second == row)
+  })
+
+  if open.is_empty() {
+    @notice = "Row {row + 1} has no open conflicts."
+  } else {
+    @form = forms.mark(open.map(conflict => conflict.pair()), "row {row + 1}")
+  }
+}
+
 fn App.apply_form(edit self, form: Form) {
   var table = copy @table()
   match form.purpose {
@@ -213,6 +242,11 @@ fn App.apply_form(edit self, form: Form) {
       }
 
       @change_column(changed, "Changed the column {column.name}")
+    }
+    :mark(pairs) => {
+      reason = form.reason()
+      for pair in pairs { marks.add(edit table, pair, reason) }
+      @change(table, @cursor, "Marked {forms.conflicts_text(pairs)} as meant")
     }
     :try_case => {}
   }

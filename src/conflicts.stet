@@ -1,7 +1,7 @@
 // Finds the pairs of rows that match the same case and give it different outcomes, and says
 // which of them are meant.
 import ./regions { Region, find_uncovered, holds, region_of, row_regions }
-import ./rules { Table, is_case, matches }
+import ./rules { Pair, Table, is_case, matches }
 
 // A conflict is open unless it's meant.
 pub type Standing = unmarked | changed(old_reason: Text) | meant(reason: Text)
@@ -9,6 +9,8 @@ pub type Standing = unmarked | changed(old_reason: Text) | meant(reason: Text)
 pub data Conflict { first: Size, second: Size, example: List<Int>, standing: Standing = :unmarked }
 
 pub fn Conflict.is_meant(self) -> Bool { @standing is :meant(_) }
+
+pub fn Conflict.pair(self) -> Pair { (@first, @second) }
 
 pub spec fn disagree_on(table: Table, first: Int, second: Int, case: [Int]) -> Bool {
   0 <= first < second < table.rows.size

@@ -3,7 +3,7 @@
 import unicode
 import ./meaning { is_limited_to, is_read_as }
 import ./notation { Problem }
-import ./rules { Cell, Column, Places, Range, Row, Table }
+import ./rules { Cell, Column, Pair, Places, Range, Row, Table }
 import ./sheet { outcome_title }
 
 pub data Field { label: Text, text: Text = "", placeholder: Text = "", hint: Text }
@@ -15,6 +15,7 @@ pub type Purpose =
   | edit_row(at: Size)
   | add_column(at: Size, kind: ColumnKind)
   | edit_column(at: Size, kind: ColumnKind)
+  | mark(conflicts: List<Pair>)
   | try_case
 
 // Why a form wasn't accepted, and which field has to change, if it's down to one.
@@ -178,6 +179,20 @@ pub fn Form.column(self, kind: ColumnKind, others: [Column]) -> Column {
     :choice => Column { name, kind: :choice(@read(1, text => notation.read_choice_names(text))) }
   }
 }
+
+// Names these conflicts, as in "4 conflicts".
+pub fn conflicts_text(conflicts: [Pair]) -> Text {
+  conflicts.size.with_noun("conflict", "conflicts")
+}
+
+// `whose` names their rows, as in "row 2".
+pub fn mark(take conflicts: List<Pair>, whose: Str) -> Form {
+  title = "Mark {conflicts_text(conflicts)} of {whose} as meant"
+  hint = "Say why it's meant, or leave this blank."
+  Form { purpose: :mark(conflicts), title, fields: [Field { label: "Reason", hint }] }
+}
+
+pub fn Form.reason(self) -> Text { @read(0, text => notation.read_reason(text)) }
 
 // A field that's left blank has the value from `start`, so that any one value can be tried quickly.
 pub fn try_case(columns: [Column], start: [Int]) -> Form {

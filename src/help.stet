@@ -10,6 +10,8 @@ const keys: [(Str, Str)] = [
   ("K  J", "move the row up, down"),
   ("n  c", "add a column of numbers, of choices"),
   ("e  D", "edit the column, delete it"),
+  ("m", "mark the conflict as meant, or remove its mark"),
+  ("M", "mark all of the row's open conflicts as meant"),
   ("v", "view all of the selected finding"),
   ("t", "try a case"),
   ("x", "export the rules, with examples"),

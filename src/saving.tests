@@ -3,7 +3,7 @@ import extra/tui
 import server/scenarios {
   HostProcess, becomes_true, power_loss, read_file, set_disk_fault, start_command, wait, write_file,
 }
-import ./editor { Editor, clear, down }
+import ./editor { Editor, clear, down, up }
 import ./helpers { marked, refunds }
 import ./main
 import ./report
@@ -66,6 +66,9 @@ const every_change: [(Str, Str)] = [
   ("D", "Deleted the column Opened"),
   ("\t\re\r", "Added row 5"),
   ("{down}\r", "Merged rows 2 and 4"),
+  ("\t{up.repeat(9)}a{"\r".repeat(4)}f\r", "Added row 2"),
+  ("MAgreed\r", "Marked 4 conflicts as meant"),
+  ("\t{down.repeat(9)}m", "Removed the mark of rows 2 and 5"),
 ]
 
 // A twin with no disk gets the same keys, and says which table is on the screen.

@@ -43,6 +43,11 @@ fn offer_remedy(edit app: App) {
     :merge(merge) => if ui.is_pressed(:enter, help: "merge") { app.accept_merge(merge) }
     :more_gaps => {}
   }
+
+  :conflict(conflict) = finding else return
+  if pressed('m', help: if conflict.is_meant() { "unmark" } else { "mark" }) {
+    app.toggle_mark(conflict)
+  }
 }
 
 fn list_findings(edit app: App) {
@@ -97,6 +102,7 @@ fn rules_panel(edit app: App, file_name: Str) {
     if app.has_rows() and pressed('d', help: "delete") { app.delete_row() }
     if app.has_rows() and pressed('K') { app.move_row(-1) }
     if app.has_rows() and pressed('J') { app.move_row(1) }
+    if app.has_rows() and pressed('M') { app.start_marking_row() }
     if pressed('n') { app.start_new_column(:number) }
     if pressed('c') { app.start_new_column(:choice) }
     if app.is_on_condition() and pressed('e') { app.start_editing_column() }
