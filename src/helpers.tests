@@ -62,7 +62,7 @@ pub table Colors | text: Str          | members: List<Int> {
 pub type Verdict = accept | reject
 pub data Rule { count: Condition, color: Colors, weight: Condition, verdict: Verdict }
 
-fn Condition.text(self) -> Text {
+pub fn Condition.text(self) -> Text {
   match self {
     :whatever => "*"
     :exactly(n) => "{n}"
