@@ -3,6 +3,8 @@
 import random { Rng }
 import ./editor { Editor, clear, down, up }
 import ./helpers { Colors, Condition, Model, Rule, Verdict, all_cases }
+import ./marks
+import ./merges
 import ./review { Review }
 import ./rules { Table }
 import ./table_file
@@ -185,6 +187,33 @@ test "after any edits, just the conflicts that my marks cover are meant" (seed: 
       editor.press("u")
       expect editor.app.table() == before
       editor.press("r")
+    }
+  }
+}
+
+// Drawn edits seldom merge rows that have marks, so these tables start with two halves of one row.
+test "after any merge, just the conflicts that were meant in every case are meant" (seed: u64) {
+  var rng = random.new(seed)
+  for _ in 0..10 {
+    whole = draw_rule(edit rng)
+    var drawn = List.filled_by(3, _ => draw_rule(edit rng))
+    drawn.push(Rule { ..whole, count: if rng.chance(0.5) { :below(2) } else { :up_to(2) } })
+    drawn.push(Rule { ..whole, count: :at_least(2) })
+    rng.shuffle(edit drawn)
+
+    var table = Model(drawn).table
+    var ledger = Ledger { entries: List.filled_by(drawn.size, at => entry_for(drawn[at], at)) }
+    for (a, b) in ledger.conflicts() {
+      if rng.chance(0.3) { continue }
+      reason = ["", "x", "y"][rng.below(3)]
+      marks.add(edit table, (a, b), reason)
+      ledger.sign(a, b, reason)
+    }
+
+    for merge in Review(table).merges {
+      var merged = copy ledger
+      merged.merge(merge.first, merge.second, drawn.size)
+      merged.check(Review(merges.apply(table, merge)))
     }
   }
 }
