@@ -238,6 +238,15 @@ test "a reason that's pasted stays on one line" {
   expect editor.app.table().marks[(0, 1)].reason == "one two"
 }
 
+test "the line of keys offers m, and stays one line" {
+  var editor = signed_off()
+  editor.press("\t")
+  expect editor.shows("m mark")
+  editor.select(1, 2)
+  keys = editor.screen.lines().last() else panic("there's a line")
+  expect keys.contains("m unmark") and "{keys.trim()}  x export".size <= 80  // main adds x
+}
+
 test "the help lists both keys, and still fits the screen" {
   var editor = Editor(policy())
   editor.press("?")

@@ -33,7 +33,7 @@ fn draw_finding(app: App, at: Size, rows: Size) {
 fn offer_remedy(edit app: App) {
   finding: Finding = app.selected_finding() else return
   match finding {
-    :conflict(_) | :hidden(_, _) => if ui.is_pressed(:enter, help: "go to the row") {
+    :conflict(_) | :hidden(_, _) => if ui.is_pressed(:enter, help: "go to row") {
       app.go_to_finding()
       ui.focus("rules")
     }
