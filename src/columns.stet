@@ -53,7 +53,8 @@ pub spec fn is_same_value(before: Column, was: Int, after: Column, now: Int) -> 
 // Finds a choice in a changed list. One that's gone was renamed if a new name has taken its place
 // in a list of the same length.
 fn new_position(choice: Size, before: [Text], after: [Text]) -> Size? {
-  // Comparing names whatever their case is slow, and most are spelled as they were.
+  // Searching is slow, and slower whatever the case. Most names are where and as they were.
+  if choice < after.size and after[choice] == before[choice] { return choice }
   if after.find(before[choice]) is some(at) { return at }
   if after.find_where(name => is_same_name(name, before[choice])) is some(at) { return at }
   if before.size != after.size or before.any(name => is_same_name(name, after[choice])) {
