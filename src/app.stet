@@ -32,7 +32,7 @@ pub type App {
   // The table is saved when the revision moves on, so it never changes without that.
   claim every method {
     @revision > old @revision
-      or (@revision == old @revision and @sheet.review.table == old @sheet.review.table)
+      or (@revision == old @revision and identical(@sheet.review.table, old @sheet.review.table))
   }
   // Each change adds the table from before it to the history, and nothing else touches that.
   claim every method except [undo, redo, show_table] {
@@ -49,7 +49,8 @@ spec fn is_pushed(before: [Version], table: Table, after: [Version]) -> Bool {
 
 pub spec fn counts_changes(before: App, after: App) -> Bool {
   after.revision > before.revision
-    or (after.revision == before.revision and after.sheet.review.table == before.sheet.review.table)
+    or (after.revision == before.revision
+      and identical(after.sheet.review.table, before.sheet.review.table))
 }
 
 pub fn App.new(take table: Table) -> App { App { sheet: Frozen.of(Sheet(table)) } }

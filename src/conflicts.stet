@@ -24,8 +24,47 @@ pub spec fn is_listed(conflicts: [Conflict], first: Int, second: Int) -> Bool {
   any conflict in conflicts { conflict.first == first and conflict.second == second }
 }
 
+// Whether two rows have a mark for this order and their outcomes, whatever its conditions.
+spec fn is_marked_as_is(table: Table, first: Size, second: Size) -> Bool {
+  first < second < table.rows.size
+    and table.marks.get((first, second)) is some(mark)
+    and mark.outcomes.0 == table.rows[first].outcome
+    and mark.outcomes.1 == table.rows[second].outcome
+}
+
+// Whether a mark covers the order and the outcomes of two rows, and each case that they disagree
+// on.
+pub spec fn is_signed_off(table: Table, first: Size, second: Size) -> Bool {
+  is_marked_as_is(table, first, second) and every case: List<Int> {
+    if disagree_on(table, first, second, case) { matches(table.marks[(first, second)].cells, case) }
+  }
+}
+
+// A conflict is meant just when it's signed off. Any other that has a mark is shown as changed, and
+// if only its cases have grown, its example is one of the new ones.
+pub spec fn is_judged_rightly(table: Table, conflict: Conflict) -> Bool {
+  (first, second) = (conflict.first, conflict.second)
+  in_either_order = table.marks.get((first, second)) else table.marks.get((second, first))
+  mark = in_either_order else return conflict.standing is :unmarked
+  match conflict.standing {
+    :unmarked => false
+    :meant(reason) => reason == mark.reason and is_signed_off(table, first, second)
+    :changed(reason) => reason == mark.reason
+      and not is_signed_off(table, first, second)
+      and if is_marked_as_is(table, first, second) { not matches(mark.cells, conflict.example) }
+  }
+}
+
 // `shared` has the cases that the two rows share.
 fn judge(table: Table, first: Size, second: Size, shared: Region) -> Conflict {
+  proved require every case: List<Int> {
+    holds(shared, case) == disagree_on(table, first, second, case)
+  }
+
+  claim result.first == first and result.second == second
+  claim disagree_on(table, first, second, result.example)
+  claim is_judged_rightly(table, result)
+
   conflict = Conflict { first, second, example: shared.example() }
   mark = table.marks.get((first, second)) else table.marks.get((second, first)) else return conflict
 
@@ -44,6 +83,8 @@ fn judge(table: Table, first: Size, second: Size, shared: Region) -> Conflict {
 
 // Returns none unless the two rows have a conflict that's meant, in this order.
 pub fn reason_if_meant(table: Table, first: Size, second: Size) -> Text? {
+  claim if result is not none { is_signed_off(table, first, second) }
+
   if first >= second or not table.marks.has((first, second)) { return none }
   (a, b) = (table.rows[first], table.rows[second])
   if a.outcome == b.outcome { return none }
@@ -57,6 +98,8 @@ pub fn find_conflicts(table: Table) -> List<Conflict> {
     disagree_on(table, conflict.first, conflict.second, conflict.example)
   }
 
+  claim every conflict in result { is_judged_rightly(table, conflict) }
+
   // No conflict is missed.
   claim every first: Int, second: Int, case: List<Int> {
     if disagree_on(table, first, second, case) { is_listed(result, first, second) }
@@ -68,6 +111,8 @@ pub fn find_conflicts(table: Table) -> List<Conflict> {
     invariant every conflict in conflicts {
       disagree_on(table, conflict.first, conflict.second, conflict.example)
     }
+
+    invariant every conflict in conflicts { is_judged_rightly(table, conflict) }
 
     for second in first + 1..table.rows.size {
       invariant every a: Int, b: Int, case: List<Int> {

@@ -54,6 +54,22 @@ fn shared_cells(these: [Cell], those: [Cell]) -> List<Cell> {
 // Marks the conflict of two rows as it is now, in place of any mark that they had.
 pub fn add(edit table: Table, pair: Pair, reason: Str) {
   require pair.0 < pair.1 < table.rows.size
+  claim table.columns == old table.columns and table.rows == old table.rows
+
+  // The mark covers just what the two rows share now, so it signs off nothing that I haven't seen.
+  claim table.marks.get(pair) is some(made)
+    and made.reason == reason
+    and made.outcomes.0 == table.rows[pair.0].outcome
+    and made.outcomes.1 == table.rows[pair.1].outcome
+    and every case: List<Int> {
+      matches(made.cells, case)
+        == (matches(table.rows[pair.0].cells, case) and matches(table.rows[pair.1].cells, case))
+    }
+
+  claim not table.marks.has((pair.1, pair.0))
+  claim every a: Size, b: Size {
+    (a, b) == pair or (b, a) == pair or table.marks.get((a, b)) == (old table).marks.get((a, b))
+  }
 
   (first, second) = (table.rows[pair.0], table.rows[pair.1])
   mark = Mark {

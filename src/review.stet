@@ -1,6 +1,6 @@
 // A table together with all that was found in it. Only this module can make one, so the findings
 // can't be about any other table than the one beside them.
-import ./conflicts { Conflict, disagree_on, find_conflicts }
+import ./conflicts { Conflict, disagree_on, find_conflicts, is_judged_rightly }
 import ./gaps { Gap, find_gaps, is_undecided }
 import ./merges { Merge, find_merges }
 import ./reach { Reach, find_reach }
@@ -31,6 +31,9 @@ pub type Review {
   claim every first: Int, second: Int, case: List<Int> {
     if disagree_on(@table, first, second, case) { conflicts.is_listed(@conflicts, first, second) }
   }
+
+  // A conflict is meant just when its mark covers its order, its outcomes and all of its cases.
+  claim every conflict in @conflicts { is_judged_rightly(@table, conflict) }
 
   // Each row either decides its example, or decides no case at all.
   claim @reach.size == @table.rows.size
@@ -88,7 +91,9 @@ pub fn Review.findings(self) -> List<Finding> {
   claim every merge in @merges { result.has(:merge(merge)) }
 
   var findings = List<Finding>()
-  for conflict in @conflicts {
+  for done, conflict in @conflicts {
+    invariant every seen in @conflicts[..done] { seen.is_meant() or findings.has(:conflict(seen)) }
+
     if not conflict.is_meant() { findings.push(:conflict(conflict)) }
   }
 
@@ -99,7 +104,10 @@ pub fn Review.findings(self) -> List<Finding> {
   for gap in @gaps { findings.push(:gap(gap)) }
   if @has_more_gaps { findings.push(:more_gaps) }
   for merge in @merges { findings.push(:merge(merge)) }
-  for conflict in @conflicts {
+  for done, conflict in @conflicts {
+    invariant every seen in @conflicts { seen.is_meant() or findings.has(:conflict(seen)) }
+    invariant every seen in @conflicts[..done] { findings.has(:conflict(seen)) }
+
     if conflict.is_meant() { findings.push(:conflict(conflict)) }
   }
 

@@ -44,6 +44,8 @@ pub fn decision_text(table: Table, case: [Int]) -> Text {
 }
 
 pub fn kind_name(finding: Finding) -> Str {
+  claim (result == "Meant") == (finding is :conflict(conflict) and conflict.standing is :meant(_))
+
   match finding {
     :conflict(conflict) => if conflict.is_meant() { "Meant" } else { "Conflict" }
     :hidden(_, _) => "Hidden"
