@@ -1,7 +1,11 @@
 // Adds, removes and redefines a table's columns, and carries the rows' and the marks' cells along.
 import ./meaning { is_same_number }
 import ./notation { are_distinct, cell_text, is_same_name, problem }
-import ./rules { Cell, Column, End, Mark, Pair, Places, Range, Table, outcome }
+import ./rules { Cell, Column, End, Mark, Pair, Places, Range, Table, matches, outcome }
+
+spec fn is_same_but_for_cells(mark: Mark, was: Mark) -> Bool {
+  mark.outcomes == was.outcomes and mark.reason == was.reason
+}
 
 // Every row accepts anything in a new column, so no outcome changes.
 pub fn add(edit table: Table, at: Size, take column: Column) {
@@ -11,6 +15,16 @@ pub fn add(edit table: Table, at: Size, take column: Column) {
     }
   }
 
+  claim every pair, was in old table.marks {
+    table.marks.get(pair) is some(mark)
+      and is_same_but_for_cells(mark, was)
+      and every case: List<Int> {
+        if at < case.size {
+          matches(mark.cells, case) == matches(was.cells, case.without(at))
+        }
+      }
+  }
+
   table.columns.insert(at, column)
   for edit row in table.rows { row.cells.insert(at, :anything) }
   for _, edit mark in table.marks { mark.cells.insert(at, :anything) }
@@ -18,6 +32,17 @@ pub fn add(edit table: Table, at: Size, take column: Column) {
 
 // A mark with a condition on the column goes, since it would cover more without that.
 pub fn remove(edit table: Table, at: Size) {
+  // A mark that's kept covers a case only if it did whatever the deleted column held.
+  claim every pair, mark in table.marks {
+    (old table).marks.get(pair) is some(was)
+      and is_same_but_for_cells(mark, was)
+      and every case: List<Int> {
+        if at < case.size {
+          matches(mark.cells, case.without(at)) == matches(was.cells, case)
+        }
+      }
+  }
+
   _ = table.columns.remove(at)
   for edit row in table.rows { _ = row.cells.remove(at) }
   table.marks.retain((_, mark) => mark.cells[at] == :anything)
@@ -111,8 +136,20 @@ fn carry_cell(cell: Cell, before: Column, after: Column) -> Cell {
   }
 }
 
+spec fn covers_the_same(was: Mark, at: Size, before: Column, mark: Mark, after: Column) -> Bool {
+  is_same_but_for_cells(mark, was) and every case: List<Int>, now: Int {
+    if at < case.size and is_same_value(before, case[at], after, now) {
+      matches(mark.cells, case.with_item_at(at, now)) == matches(was.cells, case)
+    }
+  }
+}
+
 // Leaves out each mark whose cell can't keep its meaning.
 fn carry_marks(marks: Map<Pair, Mark>, at: Size, before: Column, after: Column) -> Map<Pair, Mark> {
+  claim every pair, mark in result {
+    marks.get(pair) is some(was) and covers_the_same(was, at, before, mark, after)
+  }
+
   var carried = Map<Pair, Mark>()
   for pair, mark in marks {
     cell = carry_cell(mark.cells[at], before, after) catch _ { continue }
@@ -132,6 +169,14 @@ pub fn redefined(table: Table, at: Size, column: Column) -> Table {
   claim every case: List<Int>, now: Int {
     if succeeds and at < case.size and is_same_value(table.columns[at], case[at], column, now) {
       outcome(result.rows, case.with_item_at(at, now)) == outcome(table.rows, case)
+    }
+  }
+
+  // A mark that's kept covers just the cases that it did, of those that can still be stated.
+  claim if succeeds {
+    every pair, mark in result.marks {
+      table.marks.get(pair) is some(was)
+        and covers_the_same(was, at, table.columns[at], mark, column)
     }
   }
 

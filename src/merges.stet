@@ -1,5 +1,5 @@
 // Finds the pairs of rows that one row could replace without changing any case's outcome.
-import ./conflicts { reason_if_meant }
+import ./conflicts { is_signed_off, reason_if_meant }
 import ./marks
 import ./reach { Reach }
 import ./regions {
@@ -25,9 +25,32 @@ pub spec fn is_safe(table: Table, merge: Merge) -> Bool {
   }
 }
 
+// Whether one of the merged rows matches the case, and has a mark that covers all it shares with
+// `other`, in the order that the new row will have.
+spec fn was_meant(table: Table, merge: Merge, other: Size, case: [Int]) -> Bool {
+  any row in [merge.first, merge.second] {
+    (if other < merge.first {
+      is_signed_off(table, other, row)
+    } else {
+      is_signed_off(table, row, other)
+    }) and matches(table.rows[row].cells, case)
+  }
+}
+
 // Returns the reasons of the meant conflicts that the merged rows had with another, if those took
 // in all that the new row shares with it. One counts only if the rows stay in the same order.
 fn inherited_reason(table: Table, merge: Merge, other: Size) -> Text? {
+  // A merge signs off no case that wasn't signed off already.
+  claim if result is not none {
+    every case: List<Int> {
+      if is_case(table.columns, case)
+          and matches(merge.cells, case)
+          and matches(table.rows[other].cells, case) {
+        was_meant(table, merge, other, case)
+      }
+    }
+  }
+
   var reasons = List<Text>(), covers = List<Region>()
   for row in [merge.first, merge.second] {
     (first, second) = if other < merge.first { (other, row) } else { (row, other) }
