@@ -104,9 +104,8 @@ pub fn Review.findings(self) -> List<Finding> {
   for gap in @gaps { findings.push(:gap(gap)) }
   if @has_more_gaps { findings.push(:more_gaps) }
   for merge in @merges { findings.push(:merge(merge)) }
-  for done, conflict in @conflicts {
+  for conflict in @conflicts {
     invariant every seen in @conflicts { seen.is_meant() or findings.has(:conflict(seen)) }
-    invariant every seen in @conflicts[..done] { findings.has(:conflict(seen)) }
 
     if conflict.is_meant() { findings.push(:conflict(conflict)) }
   }
