@@ -1,7 +1,9 @@
 # Notes
 
 ## Open questions
-None.
+- **Should a merged row's mark take in cases that only become possible later?** It records the new row's
+  conditions, as any mark does. So if `0..10` and `11..30` are merged and Days then gets a decimal place,
+  10.5 is meant, though neither of the old marks had it.
 
 ## Rules that must always hold
 1. Every pair of rows that disagree on a case is listed, as open or as meant, with a case that really

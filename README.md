@@ -3,7 +3,8 @@
 A full-screen terminal editor for a table of business rules, such as when a customer gets a refund.
 Each row has a condition for each column and an outcome, and the first row that matches a case
 decides it. After each edit you see the rows that conflict, the rows that earlier ones hide and the
-cases that nothing covers, each with an example, and the rows that could safely be merged.
+cases that nothing covers, each with an example, and the rows that could safely be merged. You can
+mark a conflict as meant, and it opens again if it changes.
 
 ```
 ╭ Rules: refunds.json ─────────────────────────────────────────────────────────╮
@@ -38,6 +39,8 @@ Name a file that doesn't exist to start a new table. Each change is saved as it'
 | `K` `J` | move a row up, down |
 | `n` `c` | add a column of numbers, of choices |
 | `e` `D` | edit a column, delete it |
+| `m` | on a conflict in the findings: mark it as meant, with a reason, or remove its mark |
+| `M` | in the rules: mark all of the row's open conflicts, with one reason |
 | `v` | view all of the selected finding, if its panel cuts it short with `…` |
 | `t` | try a case |
 | `x` | export the rules, an example of each and the findings, as Markdown |
@@ -55,6 +58,17 @@ Name a file that doesn't exist to start a new table. Each change is saved as it'
 A number column has a count of decimal places, and may have a range of possible values. A *case* is
 one possible value for each column, and only those are checked for gaps.
 
+## Conflicts that are meant
+
+An exception above a general rule is a conflict until you mark it. Then it's labelled "Meant", listed
+last with its reason, and counted apart. The mark records the order of the two rows, their outcomes and
+the conditions that they share. If the order or an outcome changes, or the rows come to share a case
+outside those conditions, the conflict is open again and says "Changed since it was marked". NOTES.md
+says what becomes of marks when rows are merged or columns change.
+
+Marks are saved in the table's file, where they name their rows by an `id`. If you edit a row there by
+hand, leave its `id` on its line.
+
 ## What's proved
 
 The proofs cover every table, for work that finishes. That it finishes without a panic isn't proved.
@@ -62,14 +76,29 @@ They take the meaning of a table from src/rules.stet and of a typed range from s
 assume that Stet's own libraries keep their claims.
 
 **Findings** (src/review.stet, src/sheet.stet, src/wording.stet)
-- Each conflict's example matches both rows, and their outcomes differ. Every such pair is listed.
+- Each conflict's example matches both rows, and their outcomes differ. Every such pair is listed,
+  as open or as meant.
 - No row matches a gap's example, or any other case that the gap describes. Every uncovered case is
   in a listed gap, unless 100 are listed and the list says that there are more.
 - A row is called hidden exactly when it decides no case. Every other row decides its example.
-- A row is marked "conflict" exactly when it's either row of a conflict and isn't hidden.
-- The findings and the marks are those of the table that the editor holds. Drawing them is only tested.
+- A row says "conflict" exactly when it's either row of an open conflict and isn't hidden.
+- The findings and the rows' labels are those of the table that the editor holds. Drawing them is only
+  tested.
 - The text of a finding's example contains every column's name, and the value that was found for it.
   What stands between those is only tested, as is the rest of the wording, such as a gap's conditions.
+
+**Marks** (src/conflicts.stet, src/marks.stet, src/rows.stet, src/columns.stet, src/merges.stet)
+- A conflict is meant exactly when its rows have a mark with their order and their outcomes, and every
+  case that they share fits its conditions. Any other that has a mark is found to be changed, and if only
+  its cases have grown, its example is outside those conditions.
+- A new mark covers just the cases that its rows share, replaces their old one and touches no other.
+  Which conflicts `m` and `M` mark, and removing a mark, are only tested.
+- When a row is added, moved or deleted, any two rows have just the mark that they had, and a new row has
+  none.
+- A mark that's kept through a column's change covers the cases that it did, of those that can still be
+  stated. A new column keeps every mark. Which marks go at other changes, and their count, are only tested.
+- A merged row's marks cover only cases that a mark of one of its two rows had signed off, with the same
+  other row and in the same order. That it gets every such mark, and their reasons, are only tested.
 
 **Ranges** (src/notation.stet)
 - A range that's accepted, from a form or from the file, takes in just the values that pass the
@@ -104,10 +133,12 @@ typed or read, and is refused if no value fits it.
 
 ## What's only tested
 
-Besides what's named above: the screen and its keys, edits to rows, deleting a column, trying a case,
-the export and what it may replace, and saving or printing the table on the way out.
+Besides what's named above: the screen and its keys, edits to rows, what deleting a column does to the
+rows, trying a case, the order and the counts of the findings, marks in a file that's edited by hand, the
+export and what it may replace, and saving or printing the table on the way out.
 
 - The checks are compared with a model that tries every case of small tables.
+- Marks are compared with a model of them, through drawn edits, merges and undos.
 - On drawn tables of up to eight columns, the findings, the grid and the export are read back from
   their text and checked against the rows as they were typed.
 - Long findings and large forms are read off screens of drawn sizes.
@@ -118,4 +149,5 @@ the export and what it may replace, and saving or printing the table on the way 
 
 The checks run at each edit, and the screen waits for them. A table of 1,000 rows and 10 columns took
 0.2 seconds, or up to 4 if a column had 250 choices. The time grows with the square of the rows, and
-can grow much faster with dozens of columns.
+can grow much faster with dozens of columns. 2,000 marks added less than 0.1 seconds to most edits of
+such a table. Where each row listed 1,000 choices, they took an edit from 0.4 seconds to 0.7.
