@@ -1,9 +1,12 @@
 # Notes
 
 ## Open questions
-- **Should a merged row's mark take in cases that only become possible later?** It records the new row's
-  conditions, as any mark does. So if `0..10` and `11..30` are merged and Days then gets a decimal place,
-  10.5 is meant, though neither of the old marks had it.
+- **Should `R` accept a name that other rows already have?** It does, so `Refund` can be made `refund`.
+  The two outcomes become one: conflicts between them go, and the renamed rows' other conflicts stay
+  meant. So renaming "store credit" to "refund" is taken as wording too, though it changes the policy.
+- **Should a rename close a conflict that Enter opened?** Say that row 1 is edited from "no refund" to
+  "declined", and the other rows are then renamed to match. Row 1's conflicts stay open, because its
+  edit may have been a new decision, which no mark covers (rule 9).
 
 ## Rules that must always hold
 1. Every pair of rows that disagree on a case is listed, as open or as meant, with a case that really
@@ -19,6 +22,9 @@
    still possible.
 9. A conflict is never shown as meant if it has a case, an outcome or an order that my mark doesn't
    cover.
+10. After a rename, every case is decided by the same row as before, and only the rows that had the old
+    outcome read differently.
+11. One `u` puts back all that a rename changed.
 
 ## Other rules
 - An exception is a conflict until it's marked as meant, even if the later row is a catch-all.
@@ -65,7 +71,8 @@
 - After a merge, a conflict of the new row is meant exactly when each of its cases was in a meant
   conflict of a merged row with the same other row, in the same order. It keeps their reasons, joined by
   "; " if they differ, and leaves out a blank one. Its mark records what the new row shares with the
-  other. The merged rows' other marks go.
+  other, so if `0..10` and `11..30` are merged and Days then gets a decimal place, 10.5 is meant. The
+  merged rows' other marks go.
 - A mark's conditions follow a column's change as a row's cells do, and never cause it to be refused.
   If they can't be kept, or one is on a column that's deleted, the mark goes, and the notice says how
   many went.
@@ -76,3 +83,13 @@
   opening, and the notice says how many went. The file keeps them until the next edit. Two marks for one
   pair of rows make a file invalid.
 - With 1,000 rows and 2,000 marks, an edit takes about as long as with none.
+
+### Renaming an outcome
+- `R` first says how many rows have exactly the cursor's row's outcome, and renames it in all of them,
+  hidden ones too. Conditions, choices, column names and reasons keep their words.
+- The name is read as a typed outcome is. If it's unchanged, there's no notice and nothing to undo.
+- Marks follow the new name, even those that are open or whose rows don't conflict just now. But where a
+  row has the new name already, its marks keep the outcome that they recorded for it.
+- Renaming a row's outcome to the one that its mark recorded makes the conflict meant again, as typing
+  it does.
+- With 1,000 rows, a rename takes about as long as any other edit.
