@@ -226,6 +226,17 @@ test "a merge is offered whatever is marked, and is meant only if both parts wer
   expect editor.counts(0, 1) and editor.shows("Reason given: Early; Later")
 }
 
+test "a merged row's mark takes in the values that a new decimal place puts between its parts" {
+  rows = ["0..10 | refund", "11..30 | refund", "* | no refund"]
+  var editor = Editor(table_of([number_heading("Days", 0, ">= 0")], rows))
+  editor.press("{down}{down}M\r\t")
+  editor.select(1, 2)
+  editor.press("\r\te{down}{clear}1\r")
+  expect editor.shows("Changed the column Days") and editor.counts(0, 1)
+  editor.press("t10.5")
+  expect editor.shows("Row 1 matches it first")
+}
+
 test "m acts only in the findings, and M only in the rules" {
   var editor = Editor(policy())
   editor.press("m\tM")
