@@ -4,6 +4,7 @@ import ./conflicts { Conflict }
 import ./forms { ColumnKind, Form, Refusal }
 import ./marks
 import ./merges { Merge }
+import ./outcomes
 import ./review { Finding }
 import ./rows
 import ./rules { Cell, Row, Table, is_case, outcome }
@@ -165,6 +166,12 @@ pub fn App.start_editing_row(edit self) {
   @form = forms.edit_row(@table(), @cursor.row, @cursor.column)
 }
 
+pub fn App.start_renaming_outcome(edit self) {
+  require @has_rows()
+
+  @form = forms.rename_outcome(@table(), @table().rows[@cursor.row].outcome)
+}
+
 pub fn App.is_on_condition(self) -> Bool { @cursor.column < @table().columns.size }
 
 // A new column goes after the cursor's, and always before the outcome.
@@ -248,6 +255,11 @@ fn App.apply_form(edit self, form: Form) {
       reason = form.reason()
       for pair in pairs { marks.add(edit table, pair, reason) }
       @change(table, @cursor, "Marked {forms.conflicts_text(pairs)} as meant")
+    }
+    :rename_outcome(from) => {
+      to = form.new_outcome()
+      change = "Renamed \"{from}\" to \"{to}\" in {forms.rows_text(table, from)}"
+      @change(outcomes.renamed(table, from, to), @cursor, change)
     }
     :try_case => {}
   }

@@ -33,3 +33,24 @@ pub fn Editor.press(edit self, keys: Str) {
 pub fn Editor.shows(self, text: Str) -> Bool {
   @screen.replace("│", " ").replace("┃", " ").words().list().join(" ").contains(text)
 }
+
+// Rows and columns are counted from 1 here and below.
+pub fn Editor.go_to(edit self, row: Int, column: Int = 1) {
+  @press(up.repeat(9) + left.repeat(9) + down.repeat(row - 1) + right.repeat(column - 1))
+}
+
+pub fn Editor.set_cell(edit self, row: Int, column: Int, text: Str) {
+  @go_to(row, column)
+  @press("\r{clear}{text}\r")
+}
+
+// The findings need to have the focus.
+pub fn Editor.select(edit self, first: Int, second: Int) {
+  at = @app.sheet.findings.find_where(found => found.rows() == [first - 1, second - 1])
+    else panic("those rows have no finding")
+  @press(up.repeat(@app.cursor.finding) + down.repeat(at))
+}
+
+pub fn Editor.counts(self, open: Int, meant: Int) -> Bool {
+  @shows("Findings: {open} conflicts, 0 hidden rows, 0 gaps, {meant} meant")
+}

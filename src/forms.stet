@@ -16,6 +16,7 @@ pub type Purpose =
   | add_column(at: Size, kind: ColumnKind)
   | edit_column(at: Size, kind: ColumnKind)
   | mark(conflicts: List<Pair>)
+  | rename_outcome(from: Text)
   | try_case
 
 // Why a form wasn't accepted, and which field has to change, if it's down to one.
@@ -193,6 +194,22 @@ pub fn mark(take conflicts: List<Pair>, whose: Str) -> Form {
 }
 
 pub fn Form.reason(self) -> Text { @read(0, text => notation.read_reason(text)) }
+
+// Counts the rows that have this outcome, as in "2 rows".
+pub fn rows_text(table: Table, outcome: Str) -> Text {
+  table.rows.count(row => row.outcome == outcome).with_noun("row", "rows")
+}
+
+pub fn rename_outcome(table: Table, from: Str) -> Form {
+  hint = "What's meant stays meant. A name that's in use makes two outcomes one."
+  Form {
+    purpose: :rename_outcome(from),
+    title: "Rename the outcome of {rows_text(table, from)}",
+    fields: [Field { label: "New name", text: from, hint }],
+  }
+}
+
+pub fn Form.new_outcome(self) -> Text { @read(0, text => notation.read_outcome(text)) }
 
 // A field that's left blank has the value from `start`, so that any one value can be tried quickly.
 pub fn try_case(columns: [Column], start: [Int]) -> Form {

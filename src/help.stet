@@ -8,6 +8,7 @@ const keys: [(Str, Str)] = [
   ("Enter", "edit the cell, or act on the finding"),
   ("a  y  d", "add a row, add a copy of this one, delete it"),
   ("K  J", "move the row up, down"),
+  ("R", "rename the outcome in every row that has it"),
   ("n  c", "add a column of numbers, of choices"),
   ("e  D", "edit the column, delete it"),
   ("m", "mark the conflict as meant, or remove its mark"),

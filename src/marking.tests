@@ -1,12 +1,12 @@
 // Marks a refund policy's conflicts from the keyboard, and then changes the policy.
-import ./editor { Editor, clear, down, escape, left, right, up }
+import ./editor { Editor, clear, down, escape, left }
 import ./report
 import ./rules { Table }
 import ./samples { Line, Sample, choice_heading, number_heading }
 import ./table_file
 import ./wording
 
-fn table_of(take headings: List<samples.Heading>, rows: [Str]) -> Table {
+pub fn table_of(take headings: List<samples.Heading>, rows: [Str]) -> Table {
   lines = rows.map(row => {
     parts = row.split_text(" | ").map(part => copy part)
     Line { cells: parts[..headings.size], outcome: parts[headings.size] }
@@ -32,27 +32,7 @@ fn policy() -> Table {
   ])
 }
 
-// Rows and columns are counted from 1 in these tests.
-fn Editor.go_to(edit self, row: Int, column: Int = 1) {
-  @press(up.repeat(9) + left.repeat(9) + down.repeat(row - 1) + right.repeat(column - 1))
-}
-
-fn Editor.set_cell(edit self, row: Int, column: Int, text: Str) {
-  @go_to(row, column)
-  @press("\r{clear}{text}\r")
-}
-
-// The findings need to have the focus.
-fn Editor.select(edit self, first: Int, second: Int) {
-  at = @app.sheet.findings.find_where(found => found.rows() == [first - 1, second - 1])
-    else panic("those rows have no finding")
-  @press(up.repeat(@app.cursor.finding) + down.repeat(at))
-}
-
-fn Editor.counts(self, open: Int, meant: Int) -> Bool {
-  @shows("Findings: {open} conflicts, 0 hidden rows, 0 gaps, {meant} meant")
-}
-
+// Rows are counted from 1 in these tests.
 fn Editor.open_pairs(self) -> List<(Int, Int)> {
   open = @app.sheet.findings.filter(found => wording.kind_name(found) == "Conflict")
   open.map(found => (found.rows()[0] + 1, found.rows()[1] + 1))
@@ -62,18 +42,18 @@ fn Editor.example_days(self) -> Int {
   @screen.cut_text("Example: Days = ").1?.cut(',').0.to_int() else panic("there's an example")
 }
 
-fn signed_off() -> Editor {
+pub fn signed_off(first_reason: Str = "Needs a receipt") -> Editor {
   var editor = Editor(policy())
   expect editor.shows("Findings: 12 conflicts, 0 hidden rows, 0 gaps ─")
   editor.press("M")
   expect editor.shows("Mark 4 conflicts of row 1 as meant")
-  editor.press("Needs a receipt\r{down.repeat(5)}M")
+  editor.press("{first_reason}\r{down.repeat(5)}M")
   expect editor.shows("Mark 4 conflicts of row 6 as meant")
   editor.press("Default\r")
   editor
 }
 
-fn reopened(text: Str) -> Editor { Editor(table_file.decode(text).table) }
+pub fn reopened(text: Str) -> Editor { Editor(table_file.decode(text).table) }
 
 test "M marks a row's conflicts, in one step that's exported, undone and saved" {
   var editor = signed_off()

@@ -69,6 +69,7 @@ const every_change: [(Str, Str)] = [
   ("\t{up.repeat(9)}a{"\r".repeat(4)}f\r", "Added row 2"),
   ("MAgreed\r", "Marked 4 conflicts as meant"),
   ("\t{down.repeat(9)}m", "Removed the mark of rows 2 and 5"),
+  ("\tR{clear}g\r", "Renamed \"e\" to \"g\" in 1 row"),
 ]
 
 // A twin with no disk gets the same keys, and says which table is on the screen.

@@ -103,6 +103,7 @@ fn rules_panel(edit app: App, file_name: Str) {
     if app.has_rows() and pressed('K') { app.move_row(-1) }
     if app.has_rows() and pressed('J') { app.move_row(1) }
     if app.has_rows() and pressed('M') { app.start_marking_row() }
+    if app.has_rows() and pressed('R') { app.start_renaming_outcome() }
     if pressed('n') { app.start_new_column(:number) }
     if pressed('c') { app.start_new_column(:choice) }
     if app.is_on_condition() and pressed('e') { app.start_editing_column() }
