@@ -2,17 +2,18 @@
 // gives each row an id, and knows a row or a mark only as the set of cases that it takes in.
 import random { Rng }
 import ./editor { Editor, clear, down, up }
-import ./helpers { Colors, Condition, Model, Rule, Verdict, all_cases }
+import ./helpers { Colors, Condition, Model, Rule, all_cases }
 import ./marks
 import ./merges
+import ./outcomes
 import ./review { Review }
 import ./rules { Table }
 import ./table_file
 
 type Cases = Set<List<Int>>
 
-data Entry { id: Int, verdict: Verdict, cases: Cases }
-data Signature { ids: (Int, Int), verdicts: (Verdict, Verdict), cases: Cases, reason: Text }
+data Entry { id: Int, verdict: Text, cases: Cases }
+data Signature { ids: (Int, Int), verdicts: (Text, Text), cases: Cases, reason: Text }
 data Ledger { entries: List<Entry> = [], signatures: List<Signature> = [] }
 
 fn Ledger.shared(self, a: Size, b: Size) -> Cases {
@@ -77,7 +78,21 @@ fn Ledger.merge(edit self, first: Size, second: Size, id: Int) {
   _ = @entries.remove(second)
 }
 
+// Signatures follow the name, except for a row that has the new one already.
+fn Ledger.rename(edit self, from: Str, to: Str) {
+  already = Set.of(@entries.filter(entry => entry.verdict == to).map(entry => entry.id))
+  for edit signed in @signatures {
+    if signed.verdicts.0 == from and not already.has(signed.ids.0) { signed.verdicts.0 = to }
+    if signed.verdicts.1 == from and not already.has(signed.ids.1) { signed.verdicts.1 = to }
+  }
+
+  for edit entry in @entries {
+    if entry.verdict == from { entry.verdict = to }
+  }
+}
+
 fn Ledger.check(self, checked: Review) {
+  expect checked.table.rows.map(row => row.outcome) == @entries.map(entry => entry.verdict)
   expect checked.conflicts.map(conflict => conflict.pair()) == @conflicts()
   for conflict in checked.conflicts {
     (a, b) = conflict.pair()
@@ -109,8 +124,14 @@ fn draw_rule(edit rng: Rng) -> Rule {
   }
 }
 
+fn draw_name(edit rng: Rng) -> Text { ["accept", "reject", "Accept", "red"][rng.below(4)] }
+
 fn entry_for(rule: Rule, id: Int) -> Entry {
-  Entry { id, verdict: rule.verdict, cases: Set.of(all_cases().filter(case => rule.fits(case))) }
+  Entry {
+    id,
+    verdict: "{rule.verdict}",
+    cases: Set.of(all_cases().filter(case => rule.fits(case))),
+  }
 }
 
 // Fills in a row's form, from its first field.
@@ -130,7 +151,7 @@ fn step(edit editor: Editor, edit ledger: Ledger, edit rng: Rng, id: Int) {
   reason = ["", "x", "y"][rng.below(3)]
   findings = editor.app.sheet.findings
   editor.press(up.repeat(editor.app.cursor.row) + down.repeat(row))
-  match rng.below(10) {
+  match rng.below(12) {
     0 => {
       editor.press("a{keys_for(rule)}")
       ledger.entries.insert(row + 1, entry_for(rule, id))
@@ -162,6 +183,11 @@ fn step(edit editor: Editor, edit ledger: Ledger, edit rng: Rng, id: Int) {
       editor.press_on_finding(at, "\r")
       ledger.merge(findings[at].rows()[0], findings[at].rows()[1], id)
     }
+    7 | 8 => {
+      name = draw_name(edit rng)
+      editor.press("R{clear}{name}\r")
+      ledger.rename(ledger.entries[row].verdict, name)
+    }
     else => {
       open =
         ledger.conflicts().filter(((a, b)) => (a == row or b == row) and not ledger.is_meant(a, b))
@@ -177,7 +203,7 @@ test "after any edits, just the conflicts that my marks cover are meant" (seed: 
   drawn = List.filled_by(5, _ => draw_rule(edit rng))
   var editor = Editor(Model(drawn).table)
   var ledger = Ledger { entries: List.filled_by(drawn.size, at => entry_for(drawn[at], at)) }
-  for id in drawn.size..drawn.size + 20 {
+  for id in drawn.size..drawn.size + 24 {
     before = copy editor.app.table()
     step(edit editor, edit ledger, edit rng, id)
     ledger.check(editor.app.sheet.review)
@@ -215,5 +241,30 @@ test "after any merge, just the conflicts that were meant in every case are mean
       merged.merge(merge.first, merge.second, drawn.size)
       merged.check(Review(merges.apply(table, merge)))
     }
+  }
+}
+
+// Drawn edits seldom rename an outcome whose marks are out of date, so these change only outcomes.
+test "through renames and edits of outcomes, just what my marks cover is meant" (seed: u64) {
+  var rng = random.new(seed)
+  drawn = List.filled_by(5, _ => draw_rule(edit rng))
+  var table = Model(drawn).table
+  var ledger = Ledger { entries: List.filled_by(drawn.size, at => entry_for(drawn[at], at)) }
+  for (a, b) in ledger.conflicts() {
+    marks.add(edit table, (a, b), "x")
+    ledger.sign(a, b, "x")
+  }
+
+  for _ in 0..15 {
+    (row, name) = (rng.below(drawn.size), draw_name(edit rng))
+    if rng.chance(0.5) {
+      table = outcomes.renamed(table, table.rows[row].outcome, name)
+      ledger.rename(ledger.entries[row].verdict, name)
+    } else {
+      table.rows[row].outcome = name
+      ledger.entries[row].verdict = name
+    }
+
+    ledger.check(Review(table))
   }
 }
