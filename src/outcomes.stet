@@ -1,5 +1,6 @@
 // Renames an outcome in every row that has it, and in the marks.
-import ./rules { Table }
+import ./conflicts { disagree_on, is_signed_off }
+import ./rules { Table, deciding_row }
 
 // Returns what a mark records after a rename, for a row whose outcome is `current`. If that's the
 // new name already, following it would sign off an edit that the mark never covered.
@@ -8,6 +9,35 @@ fn followed(recorded: Str, current: Str, from: Str, to: Str) -> Text {
 }
 
 pub fn renamed(table: Table, from: Str, to: Str) -> Table {
+  // Only the rows that had the old outcome read differently, and each case is decided as before.
+  claim result.columns == table.columns and result.rows.size == table.rows.size
+  claim every at, was in table.rows {
+    result.rows[at].cells == was.cells
+      and result.rows[at].outcome == if was.outcome == from { to } else { was.outcome }
+  }
+
+  claim every case: List<Int> {
+    deciding_row(result.rows, case) == deciding_row(table.rows, case)
+  }
+
+  // Every mark is kept, with its conditions and its reason.
+  claim every pair, _ in result.marks { table.marks.has(pair) }
+  claim every pair, was in table.marks {
+    result.marks.get(pair) is some(mark) and mark.cells == was.cells and mark.reason == was.reason
+  }
+
+  // What was meant stays meant.
+  claim every a: Size, b: Size {
+    if is_signed_off(table, a, b) { is_signed_off(result, a, b) }
+  }
+
+  // No other conflict becomes meant, unless the marks from before the rename cover it as it now is.
+  claim every a: Size, b: Size, case: List<Int> {
+    if disagree_on(result, a, b, case) and is_signed_off(result, a, b) {
+      is_signed_off(table, a, b) or is_signed_off(Table { ..result, marks: table.marks }, a, b)
+    }
+  }
+
   var changed = copy table
   for edit row in changed.rows {
     if row.outcome == from { row.outcome = to }
