@@ -37,6 +37,7 @@ Name a file that doesn't exist to start a new table. Each change is saved as it'
 | Enter | edit a cell. On a finding: go to its row, add a row for the gap, or make the merge |
 | `a` `y` `d` | add a row, add a copy of one, delete one |
 | `K` `J` | move a row up, down |
+| `R` | in the rules: rename the row's outcome, in every row that has it |
 | `n` `c` | add a column of numbers, of choices |
 | `e` `D` | edit a column, delete it |
 | `m` | on a conflict in the findings: mark it as meant, with a reason, or remove its mark |
@@ -65,6 +66,9 @@ last with its reason, and counted apart. The mark records the order of the two r
 the conditions that they share. If the order or an outcome changes, or the rows come to share a case
 outside those conditions, the conflict is open again and says "Changed since it was marked". NOTES.md
 says what becomes of marks when rows are merged or columns change.
+
+To change only an outcome's wording, rename it with `R`, and its marks follow. If other rows have the
+new name already, the two outcomes become one, and those rows no longer conflict with the renamed ones.
 
 Marks are saved in the table's file, where they name their rows by an `id`. If you edit a row there by
 hand, leave its `id` on its line.
@@ -115,6 +119,15 @@ assume that Stet's own libraries keep their claims.
 - Every change of the table enters the history. Undo brings back the table from before it, and redo
   the one that was undone.
 
+**Renaming an outcome** (src/outcomes.stet)
+- Every case is decided by the same row as before. Just the rows that had the old outcome get the new
+  one, and no condition or column changes.
+- Every mark is kept, with its conditions and its reason. A conflict that was meant stays meant, if its
+  rows still disagree. An open one becomes meant only if its mark, as it was before the rename, covers
+  it as it now reads.
+- That the other marks follow the name is only tested, as are the form, passing its name on, the count of
+  rows and that a rename is a single step to undo.
+
 **Saving** (src/main.stet, src/files.stet)
 - After every key, the table that the editor holds is the one that it last read or wrote, or else it
   has a warning to show. That the file's text reads back as the same table is only tested.
@@ -138,7 +151,7 @@ rows, trying a case, the order and the counts of the findings, marks in a file t
 export and what it may replace, and saving or printing the table on the way out.
 
 - The checks are compared with a model that tries every case of small tables.
-- Marks are compared with a model of them, through drawn edits, merges and undos.
+- Marks are compared with a model of them, through drawn edits, renames, merges and undos.
 - On drawn tables of up to eight columns, the findings, the grid and the export are read back from
   their text and checked against the rows as they were typed.
 - Long findings and large forms are read off screens of drawn sizes.
@@ -151,3 +164,4 @@ The checks run at each edit, and the screen waits for them. A table of 1,000 row
 0.2 seconds, or up to 4 if a column had 250 choices. The time grows with the square of the rows, and
 can grow much faster with dozens of columns. 2,000 marks added less than 0.1 seconds to most edits of
 such a table. Where each row listed 1,000 choices, they took an edit from 0.4 seconds to 0.7.
+Renaming an outcome takes about as long as any other edit.
