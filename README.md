@@ -75,66 +75,70 @@ hand, leave its `id` on its line.
 
 ## What's proved
 
-The proofs cover every table, for work that finishes. That it finishes without a panic isn't proved.
-They take the meaning of a table from src/rules.stet and of a typed range from src/meaning.stet, and
-assume that Stet's own libraries keep their claims.
+The proofs cover every table, but not that the work finishes, or does so without a panic. They take the
+meaning of a table from src/rules.stet and of a typed range from src/meaning.stet, and assume that Stet's
+own libraries keep their claims.
+
+Two jobs are only tested throughout: that a key or a form makes the change that you asked for, to the row
+or column that you chose, and that the screen draws what was found.
 
 **Findings** (src/review.stet, src/sheet.stet, src/wording.stet)
 - Each conflict's example matches both rows, and their outcomes differ. Every such pair is listed,
   as open or as meant.
-- No row matches a gap's example, or any other case that the gap describes. Every uncovered case is
-  in a listed gap, unless 100 are listed and the list says that there are more.
+- No row matches a gap's example, or any other case in the gap. Every uncovered case is in a listed gap,
+  unless 100 are listed and the list says that there are more.
 - A row is called hidden exactly when it decides no case. Every other row decides its example.
-- A row says "conflict" exactly when it's either row of an open conflict and isn't hidden.
-- The findings and the rows' labels are those of the table that the editor holds. Drawing them is only
-  tested.
-- The text of a finding's example contains every column's name, and the value that was found for it.
-  What stands between those is only tested, as is the rest of the wording, such as a gap's conditions.
+- A row is labelled "conflict" exactly when it's in an open conflict and isn't hidden.
+- The findings and the labels are always about the table as it is now.
+- The text of a finding's example has every column's name, and the value that was found for it. The rest
+  of the wording is only tested, such as row numbers and the conditions of a gap or a merge.
 
 **Marks** (src/conflicts.stet, src/marks.stet, src/rows.stet, src/columns.stet, src/merges.stet)
-- A conflict is meant exactly when its rows have a mark with their order and their outcomes, and every
-  case that they share fits its conditions. Any other that has a mark is found to be changed, and if only
-  its cases have grown, its example is outside those conditions.
+- A conflict is meant exactly when its mark has the rows' present order and outcomes, and covers every
+  case that they share. Any other conflict with a mark counts as changed. If only its cases have grown,
+  its example is one that the mark doesn't cover.
 - A new mark covers just the cases that its rows share, replaces their old one and touches no other.
-  Which conflicts `m` and `M` mark, and removing a mark, are only tested.
-- When a row is added, moved or deleted, any two rows have just the mark that they had, and a new row has
-  none.
-- A mark that's kept through a column's change covers the cases that it did, of those that can still be
-  stated. A new column keeps every mark. Which marks go at other changes, and their count, are only tested.
-- A merged row's marks cover only cases that a mark of one of its two rows had signed off, with the same
-  other row and in the same order. That it gets every such mark, and their reasons, are only tested.
+  Removing a mark is only tested.
+- When a row is added, moved or deleted, the rows that remain keep just the marks that they had with each
+  other, and a new row has none.
+- A new column keeps every mark. A mark that's kept through any column's change covers the same cases as
+  before, of those that are possible both before and after. Which marks go, and their count, are only tested.
+- A merged row's mark covers only cases that were already meant between one of the merged rows and that
+  same other row, in the same order. That it gets every such mark, with the reasons, is only tested, as is
+  that the other rows keep their marks.
 
 **Ranges** (src/notation.stet)
 - A range that's accepted, from a form or from the file, takes in just the values that pass the
   comparisons that were written, and no number is rounded. That a valid range is accepted is only
-  tested, as are putting the row or column into the table, writing a range out and reading a cell of
-  choices.
+  tested, as are writing a range out and reading a cell of choices.
 
 **Changes** (src/merges.stet, src/columns.stet, src/app.stet)
 - A merge that's offered or made changes no case's outcome, and gives none to a case that had none.
   That every safe merge is offered is only tested.
 - A new column changes no outcome. After a change to a column's decimal places, range or choices,
-  every case that's still possible has the outcome that it had, or still has none. Which changes are
-  refused, what a newly added choice matches, and passing the form's column on are only tested.
-- Every change of the table enters the history. Undo brings back the table from before it, and redo
-  the one that was undone.
+  every case that's still possible has the outcome that it had, or still has none. A new name in an old
+  choice's place, in a list of the same length, counts as that same choice. So if you replace `unwanted`
+  with `fraud`, fraud gets its outcomes and its marks.
+- Which changes to a column are refused is only tested, as is whether rows and marks take in a new choice.
+- Every change of the table can be undone, which brings back the table from before it. A redo straight
+  after that brings back the one that was undone. That a new edit leaves nothing to redo is only tested.
 
 **Renaming an outcome** (src/outcomes.stet)
 - Every case is decided by the same row as before. Just the rows that had the old outcome get the new
   one, and no condition or column changes.
 - Every mark is kept, with its conditions and its reason. A conflict that was meant stays meant, if its
-  rows still disagree. An open one becomes meant only if its mark, as it was before the rename, covers
-  it as it now reads.
-- That the other marks follow the name is only tested, as are the form, passing its name on, the count of
-  rows and that a rename is a single step to undo.
+  rows still disagree. An open one becomes meant only if the rename gives a row back the outcome that it
+  had in the mark.
+- That the marks of open conflicts, and of rows that don't conflict just now, follow the new name is only
+  tested. So are the count of rows, and that a rename is a single step to undo.
 
 **Saving** (src/main.stet, src/files.stet)
-- After every key, the table that the editor holds is the one that it last read or wrote, or else it
-  has a warning to show. That the file's text reads back as the same table is only tested.
+- After every key, the table is the one that was last read or saved, or else there's a warning to show.
+  That the file's text reads back as the same table, with its marks, is only tested.
 - A file that can't be read, or whose text is refused, is never opened as a new table.
-- A save goes ahead only if the file still holds what this run last read, wrote or tried to write. The
-  one exception is `O`, after a save has found another's change. Its wait for the warning to be read
-  is only tested.
+- Each save first checks that the file still holds what this run last read, wrote or tried to write, and
+  stops if it doesn't. The next section says what that check can miss. Only `O` saves over another's change,
+  and only after a save has found one. Its wait for the warning to be read is only tested.
 - Nothing but a save or an export writes a file.
 
 ## What's checked at run time
@@ -146,9 +150,9 @@ typed or read, and is refused if no value fits it.
 
 ## What's only tested
 
-Besides what's named above: the screen and its keys, edits to rows, what deleting a column does to the
-rows, trying a case, the order and the counts of the findings, marks in a file that's edited by hand, the
-export and what it may replace, and saving or printing the table on the way out.
+Besides what's named above: edits to rows, what deleting a column does to the rows, trying a case, the
+order and the counts of the findings, marks in a file that's edited by hand, the export and what it may
+replace, and saving or printing the table on the way out.
 
 - The checks are compared with a model that tries every case of small tables.
 - Marks are compared with a model of them, through drawn edits, renames, merges and undos.
