@@ -74,3 +74,75 @@ These look deliberate, but each could hurt a user, and I saw each happen.
 - **An export replaces any earlier export of that name.** Exporting a/t.json and then b/t.json from one folder
   leaves only the second, and loses any notes that were added to the first. Only a comment on the file's first
   line warns of it, which a Markdown viewer doesn't show.
+
+## 2027-01-07, at e315985
+
+A second review of the same code, which looked where the first didn't. I ran the built program, and tried:
+- Keys, signals and a closed terminal during a slow check or with an unsaved table. Ctrl-Z in a form, a save
+  that fails partway, and `O` in each kind of dialog.
+- 100 sessions of random keys, clicks, pastes and resizes down to 1 by 1. None panicked, and each file reopened
+  without losing a mark.
+- Odd file names, redirected input and output, exports to devices and folders, and files with a byte-order
+  mark, CRLF, or repeated or misspelled fields.
+- Marks through a merge and then a wider column, and large tables of other shapes. 2,000 rows that all
+  conflict opened in a second, and exported in 3.
+
+Read-only files and folders are still untried, since I too ran as root.
+
+### Bugs
+
+All three use this table:
+
+    import json
+    columns = [{"kind": "number", "name": "Days"},
+               {"kind": "choice", "name": "Store", "choices": ", ".join(f"s{at}" for at in range(3000))}]
+    rows = [{"cells": [f"{at}", "*"], "outcome": f"o{at % 3}"} for at in range(1000)]
+    json.dump({"columns": columns, "rows": rows}, open("t.json", "w"))
+
+**1. If an edit takes over a second, an `O` that's typed ahead overwrites another's change with no time to
+read the warning.**
+
+Input: open the table, and then change row 6's outcome in the file from outside. Press `d`, and `O` 0.3
+seconds later, while the screen is still frozen and shows no warning.
+
+Right: that `O` is ignored, the warning stays and the file keeps their change, as happens with 20 rows.
+NOTES.md says that `O` works "only once that warning has shown for a second", and rule 7 that nobody else's
+file is overwritten.
+
+Seen: the warning came 7 seconds after the `O`, and was wiped 3 milliseconds later. Their change was gone, and
+nothing on the screen said so. It also happened with 250 choices, a size that README.md gives, where the edit
+took 1.1 seconds. It didn't when the edit took 0.9, or when both keys came in one write. Unlike the first
+review's bug 3, the user never gets to see the warning.
+
+**2. Closing the terminal during a slow check loses the edit, without a word.**
+
+Input: open the table, press `d`, and close the terminal a second later. SIGTERM does the same.
+
+Right: the file has 999 rows. Rule 7 says that an edit is saved or I'm told that it isn't, and the help that
+"each change is saved as it's made". It is saved after Ctrl-C, or with 500 choices.
+
+Seen: the program ended after 5 seconds, and the file still had 1,000 rows. After SIGTERM it printed "stopped:
+the grace period after a signal ran out", but neither the table nor that an edit was lost. A screen that's
+frozen, as in the next bug, is just when a user would close the window.
+
+**3. A column of many choices makes every edit take over a minute, even if no row uses it.**
+
+Input: the table with 40,000 choices in place of 3,000, as a list of zip codes has. Every Store cell is `*`.
+Open it, and press `J`.
+
+Right: a few seconds at most. Without the column the same rows take 0.25 seconds, and it changes no finding.
+test/choices.py holds that 100,000 choices "mustn't keep the user waiting".
+
+Seen: 80 seconds to open, and 103 to swap two rows. With 3,000 choices each took 6 or 7. Unlike the first
+review's slow cases, no row hides another and no cell names a choice.
+
+### For the owner to decide
+
+These follow NOTES.md, but each could hurt a user, and I saw each happen.
+- **A merge can sign off cases that nobody marked.** Days takes `0..30`, and the rows are `0..10` and `11..30`
+  for "refund", and `*` for "no refund". Use `M` on row 3, change row 2 to `11..365`, and widen Days to `0..365`.
+  The conflict opens at Days = 31, as it should. But if rows 1 and 2 are merged before Days is widened, there
+  are "0 conflicts", and 31 to 365 count as meant. That goes much further than the ticket's 10.5.
+- **Renaming a column in the file loses its marks' reasons for good.** In examples/refunds.json, use `M` on row
+  6, quit, and change the column's name "Days" to "Age" by hand. "3 marks went" shows only until the first key,
+  even an arrow. The next edit drops them from the file, and `u` doesn't bring them back.
