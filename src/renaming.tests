@@ -110,6 +110,37 @@ test "a rename to a name that's in use counts only its own rows, and one u parts
   expect editor.file() == before
 }
 
+test "joining two outcomes opens the renamed row's conflicts, and says so" {
+  var editor = signed_off(receipt_reason)
+  before = editor.file()
+  editor.rename(5, "refund")
+  expect editor.counts(4, 6)
+  expect editor.shows(`Renamed "manager" to "refund" in 1 row, joining two outcomes.`)
+  editor.press("\t")
+  for (first, second) in [(1, 5), (5, 6)] {
+    editor.select(first, second)
+    expect editor.shows("Changed since it was marked")
+  }
+
+  editor.press("\tu")
+  expect editor.file() == before
+  editor.rename(6, "declined")
+  expect editor.shows(`Renamed "no refund" to "declined" in 2 rows.`) and editor.counts(4, 8)
+}
+
+test "renaming one row doesn't change what's signed off for another" {
+  var editor = signed_off(receipt_reason)
+  editor.set_cell(4, 5, "voucher")
+  editor.set_cell(5, 5, "store credit")
+  expect editor.counts(8, 4)
+  editor.rename(5, "manager")
+  expect editor.counts(6, 6)
+  editor.set_cell(4, 5, "manager")
+  expect editor.counts(5, 6)
+  editor.set_cell(4, 5, "store credit")
+  expect editor.counts(4, 8)
+}
+
 test "R does nothing with no rows, or in the findings" {
   var empty = Editor(refunds([])), editor = signed_off()
   empty.press("R")
