@@ -1,6 +1,22 @@
 // Renames an outcome in every row that has it, and in the marks.
 import ./conflicts { disagree_on, is_signed_off }
-import ./rules { Table, deciding_row }
+import ./rules { Row, Table, deciding_row }
+
+// A row's outcome is only reworded if it's shared by just the rows that shared it before.
+spec fn is_reworded(before: [Row], after: [Row], row: Int) -> Bool {
+  every other in 0..before.size {
+    (after[other].outcome == after[row].outcome) == (before[other].outcome == before[row].outcome)
+  }
+}
+
+// What's signed off for a row is what was, in its new words if that row's outcome was reworded.
+spec fn is_same_sign_off(before: [Row], after: [Row], row: Int, was: Str, now: Str) -> Bool {
+  if row < before.size and was == before[row].outcome and is_reworded(before, after, row) {
+    now == after[row].outcome
+  } else {
+    now == was
+  }
+}
 
 // Returns what a mark records after a rename, for a row whose outcome is `current`. If that's the
 // new name already, following it would sign off an edit that the mark never covered.
@@ -24,6 +40,13 @@ pub fn renamed(table: Table, from: Str, to: Str) -> Table {
   claim every pair, _ in result.marks { table.marks.has(pair) }
   claim every pair, was in table.marks {
     result.marks.get(pair) is some(mark) and mark.cells == was.cells and mark.reason == was.reason
+  }
+
+  // No mark comes to cover an outcome that I didn't sign off for that row, now or after an edit.
+  claim every pair, was in table.marks {
+    result.marks.get(pair) is some(mark)
+      and is_same_sign_off(table.rows, result.rows, pair.0, was.outcomes.0, mark.outcomes.0)
+      and is_same_sign_off(table.rows, result.rows, pair.1, was.outcomes.1, mark.outcomes.1)
   }
 
   // What was meant stays meant.
