@@ -1,13 +1,5 @@
 # Notes
 
-## Open questions
-- **Should `R` accept a name that other rows already have?** It does, so `Refund` can be made `refund`.
-  The two outcomes become one: conflicts between them go, and the renamed rows' other conflicts stay
-  meant. So renaming "store credit" to "refund" is taken as wording too, though it changes the policy.
-- **Should a rename close a conflict that Enter opened?** Say that row 1 is edited from "no refund" to
-  "declined", and the other rows are then renamed to match. Row 1's conflicts stay open, because its
-  edit may have been a new decision, which no mark covers (rule 9).
-
 ## Rules that must always hold
 1. Every pair of rows that disagree on a case is listed, as open or as meant, with a case that really
    matches both.
@@ -25,6 +17,8 @@
 10. After a rename, every case is decided by the same row as before, and only the rows that had the old
     outcome read differently.
 11. One `u` puts back all that a rename changed.
+12. A conflict is never shown as meant with an outcome that I didn't sign off for that row, or a
+    rewording of it.
 
 ## Other rules
 - An exception is a conflict until it's marked as meant, even if the later row is a catch-all.
@@ -88,8 +82,10 @@
 - `R` first says how many rows have exactly the cursor's row's outcome, and renames it in all of them,
   hidden ones too. Conditions, choices, column names and reasons keep their words.
 - The name is read as a typed outcome is. If it's unchanged, there's no notice and nothing to undo.
-- Marks follow the new name, even those that are open or whose rows don't conflict just now. But where a
-  row has the new name already, its marks keep the outcome that they recorded for it.
-- Renaming a row's outcome to the one that its mark recorded makes the conflict meant again, as typing
-  it does.
+- A name that another row has is accepted, and the notice ends "joining two outcomes". That changes the
+  policy, so no mark follows it, just as if the name had been typed into each row.
+- With any other name, a mark follows only for a row that's being renamed, and only if it recorded the old
+  name for that row. It does so even if it's open, or its rows don't conflict just now.
+- A rename doesn't close a conflict that Enter opened, unless it gives the row back the outcome that was
+  marked.
 - With 1,000 rows, a rename takes about as long as any other edit.

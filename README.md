@@ -68,7 +68,8 @@ outside those conditions, the conflict is open again and says "Changed since it 
 says what becomes of marks when rows are merged or columns change.
 
 To change only an outcome's wording, rename it with `R`, and its marks follow. If other rows have the
-new name already, the two outcomes become one, and those rows no longer conflict with the renamed ones.
+new name already, the two outcomes become one. That changes the policy, so no mark follows, just as if
+you'd typed the name into each row.
 
 Marks are saved in the table's file, where they name their rows by an `id`. If you edit a row there by
 hand, leave its `id` on its line.
@@ -126,11 +127,11 @@ or column that you chose, and that the screen draws what was found.
 **Renaming an outcome** (src/outcomes.stet)
 - Every case is decided by the same row as before. Just the rows that had the old outcome get the new
   one, and no condition or column changes.
-- Every mark is kept, with its conditions and its reason. A conflict that was meant stays meant, if its
-  rows still disagree. An open one becomes meant only if the rename gives a row back the outcome that it
-  had in the mark.
-- That the marks of open conflicts, and of rows that don't conflict just now, follow the new name is only
-  tested. So are the count of rows, and that a rename is a single step to undo.
+- Every mark is kept, with its conditions and its reason. The outcome that it records for a row takes the
+  new name exactly when that row is renamed, the mark recorded the old name and no other row has the new one.
+- Unless two outcomes are joined, a conflict that was meant stays meant. An open one becomes meant only if
+  the rename gives a row back the outcome that it had in the mark.
+- The notice, and that a rename is a single step to undo, are only tested.
 
 **Saving** (src/main.stet, src/files.stet)
 - After every key, the table is the one that was last read or saved, or else there's a warning to show.

@@ -258,7 +258,8 @@ fn App.apply_form(edit self, form: Form) {
     }
     :rename_outcome(from) => {
       to = form.new_outcome()
-      change = "Renamed \"{from}\" to \"{to}\" in {forms.rows_text(table, from)}"
+      joining = if outcomes.joins_two(table, from, to) { ", joining two outcomes" } else { "" }
+      change = "Renamed \"{from}\" to \"{to}\" in {forms.rows_text(table, from)}{joining}"
       @change(outcomes.renamed(table, from, to), @cursor, change)
     }
     :try_case => {}

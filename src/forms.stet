@@ -201,7 +201,7 @@ pub fn rows_text(table: Table, outcome: Str) -> Text {
 }
 
 pub fn rename_outcome(table: Table, from: Str) -> Form {
-  hint = "What's meant stays meant. A name that's in use makes two outcomes one."
+  hint = "Marks follow a new name. One that's in use joins two outcomes, and no mark follows it."
   Form {
     purpose: :rename_outcome(from),
     title: "Rename the outcome of {rows_text(table, from)}",

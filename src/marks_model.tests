@@ -78,12 +78,15 @@ fn Ledger.merge(edit self, first: Size, second: Size, id: Int) {
   _ = @entries.remove(second)
 }
 
-// Signatures follow the name, except for a row that has the new one already.
+// No signature follows a name that another row has. Any other name is followed for the rows that
+// are being renamed, where the signature has the old one.
 fn Ledger.rename(edit self, from: Str, to: Str) {
-  already = Set.of(@entries.filter(entry => entry.verdict == to).map(entry => entry.id))
-  for edit signed in @signatures {
-    if signed.verdicts.0 == from and not already.has(signed.ids.0) { signed.verdicts.0 = to }
-    if signed.verdicts.1 == from and not already.has(signed.ids.1) { signed.verdicts.1 = to }
+  renamed = Set.of(@entries.filter(entry => entry.verdict == from).map(entry => entry.id))
+  if not @entries.any(entry => entry.verdict == to and not renamed.has(entry.id)) {
+    for edit signed in @signatures {
+      if signed.verdicts.0 == from and renamed.has(signed.ids.0) { signed.verdicts.0 = to }
+      if signed.verdicts.1 == from and renamed.has(signed.ids.1) { signed.verdicts.1 = to }
+    }
   }
 
   for edit entry in @entries {

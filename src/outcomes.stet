@@ -1,4 +1,4 @@
-// Renames an outcome in every row that has it, and in the marks.
+// Renames an outcome in every row that has it. Their marks follow if only the wording changes.
 import ./conflicts { disagree_on, is_signed_off }
 import ./rules { Row, Table, deciding_row }
 
@@ -18,10 +18,14 @@ spec fn is_same_sign_off(before: [Row], after: [Row], row: Int, was: Str, now: S
   }
 }
 
-// Returns what a mark records after a rename, for a row whose outcome is `current`. If that's the
-// new name already, following it would sign off an edit that the mark never covered.
+// Whether another row has the new name, so that the rename changes the policy.
+pub fn joins_two(table: Table, from: Str, to: Str) -> Bool {
+  to != from and table.rows.any(row => row.outcome == to)
+}
+
+// Returns what a mark records after a rewording, for a row whose outcome was `current`.
 fn followed(recorded: Str, current: Str, from: Str, to: Str) -> Text {
-  if recorded == from and current != to { to } else { recorded }
+  if recorded == from and current == from { to } else { recorded }
 }
 
 pub fn renamed(table: Table, from: Str, to: Str) -> Table {
@@ -49,9 +53,9 @@ pub fn renamed(table: Table, from: Str, to: Str) -> Table {
       and is_same_sign_off(table.rows, result.rows, pair.1, was.outcomes.1, mark.outcomes.1)
   }
 
-  // What was meant stays meant.
+  // What was meant stays meant, unless two outcomes are joined.
   claim every a: Size, b: Size {
-    if is_signed_off(table, a, b) { is_signed_off(result, a, b) }
+    if is_signed_off(table, a, b) and not joins_two(table, from, to) { is_signed_off(result, a, b) }
   }
 
   // No other conflict becomes meant, unless the marks from before the rename cover it as it now is.
@@ -66,6 +70,7 @@ pub fn renamed(table: Table, from: Str, to: Str) -> Table {
     if row.outcome == from { row.outcome = to }
   }
 
+  if joins_two(table, from, to) { return changed }
   for pair, edit mark in changed.marks {
     mark.outcomes = (
       followed(mark.outcomes.0, table.rows[pair.0].outcome, from, to),

@@ -32,12 +32,14 @@ test "a mark follows the name while its rows are swapped" {
   expect table == exceptions("a", "x", "c")
 }
 
-test "a mark follows the name while its row has another outcome" {
+test "a mark keeps the old name while its row has another outcome" {
   var table = exceptions("a", "a", "c")
   table.rows[0].outcome = each("b", "c")
   table = renamed(table, "a", "x")
   table.rows[0].outcome = "x"
-  expect table == exceptions("x", "x", "c")
+  expect standings(table) == [:changed("a"), :meant("b")]
+  table.rows[0].outcome = "a"
+  expect table == exceptions("a", "x", "c")
 }
 
 test "renaming a row's edited outcome leaves its conflict open, unless it's put back" {
@@ -50,11 +52,13 @@ test "renaming a row's edited outcome leaves its conflict open, unless it's put 
 test "a rename doesn't sign off a row that was edited to the new name" {
   var table = exceptions("a", "a", "c")
   table.rows[0].outcome = "x"
-  expect standings(renamed(table, "a", "x")) == [:changed("a"), :meant("b")]
+  expect standings(renamed(table, "a", "x")) == [:changed("a"), :changed("b")]
 }
 
-test "a name that's in use makes two outcomes one, and their mark waits" {
-  expect renamed(exceptions("a", "b", "c"), "a", "b") == exceptions("b", "b", "c")
+test "a name that's in use makes two outcomes one, and no mark follows it" {
+  var typed = exceptions("a", "b", "c")
+  typed.rows[0].outcome = "b"
+  expect renamed(exceptions("a", "b", "c"), "a", "b") == typed
 
   var table = renamed(exceptions("a", "b", "c"), "a", "c")
   expect standings(table) == [:meant("b")]

@@ -105,7 +105,8 @@ test "a rename to a name that's in use counts only its own rows, and one u parts
   var editor = signed_off(receipt_reason)
   before = editor.file()
   editor.rename(4, " refund ")
-  expect editor.shows(`Renamed "store credit" to "refund" in 1 row.`) and editor.counts(3, 8)
+  expect editor.shows(`Renamed "store credit" to "refund" in 1 row, joining two outcomes.`)
+  expect editor.counts(5, 6)
   editor.press("u")
   expect editor.file() == before
 }
