@@ -158,6 +158,27 @@ test "keys that come with the warning of another's change don't overwrite it" wi
   })
 }
 
+fn overtaken() -> HostProcess {
+  write_file("rules.json", saved(three_rows))
+  editor = open_editor()
+  write_file("rules.json", theirs)
+  editor
+}
+
+test "S starts the wait for O again" with scenarios {
+  scenarios.run(main.main, autostart: false, () => {
+    editor = overtaken()
+    for (key, pause) in [("d", 800ms), ("S", 400ms), ("O", 2s)] {
+      editor.type_text(key)
+      wait(pause)
+    }
+
+    expect read_file("rules.json") == theirs
+    editor.type_text("O")
+    expect becomes_true(5s, () => read_file("rules.json") == saved(three_rows[1..]))
+  })
+}
+
 test "holding S down to try again doesn't overwrite another's change" with scenarios {
   scenarios.run(main.main, autostart: false, () => {
     editor = failed_and_overtaken()

@@ -10,8 +10,8 @@ import termios
 
 
 @contextlib.contextmanager
-def editor(*arguments, seconds=60):
-    """Gives a function that types keys and waits for some text. Afterward it has to quit cleanly."""
+def started(*arguments, seconds=60):
+    """Gives the program, its terminal, and a function that types keys and waits for some text."""
     ours, theirs = pty.openpty()
     fcntl.ioctl(theirs, termios.TIOCSWINSZ, struct.pack("HHHH", 24, 100, 0, 0))
     program = subprocess.Popen(
@@ -22,17 +22,25 @@ def editor(*arguments, seconds=60):
         start_new_session=True,
         preexec_fn=lambda: fcntl.ioctl(0, termios.TIOCSCTTY, 0),
     )
+    terminal = open(ours, "r+b", buffering=0)
 
     def press(keys, expected):
-        os.write(ours, keys.encode())
+        terminal.write(keys.encode())
         output = b""
         while expected.encode() not in output:
-            assert select.select([ours], [], [], seconds)[0], f"no {expected}, but {output}"
-            output += os.read(ours, 65536)
+            assert select.select([terminal], [], [], seconds)[0], f"no {expected}, but {output}"
+            output += terminal.read(65536)
 
     try:
+        yield program, terminal, press
+    finally:
+        program.kill()
+
+
+@contextlib.contextmanager
+def editor(*arguments, seconds=60):
+    """Gives a function that types keys and waits for some text. Afterward it has to quit cleanly."""
+    with started(*arguments, seconds=seconds) as (program, _, press):
         yield press
         press("q", "\x1b[?1049l")  # It leaves the full screen.
         assert program.wait(seconds) == 0
-    finally:
-        program.kill()
