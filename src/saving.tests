@@ -1,4 +1,5 @@
 // These tests run the real main on a simulated machine, where programs share a disk that can fail.
+import random
 import extra/tui
 import server/scenarios {
   HostProcess, becomes_true, power_loss, read_file, set_disk_fault, start_command, wait, write_file,
@@ -290,6 +291,43 @@ test "whatever happens, my work is saved or I'm told, and theirs goes only if I 
         expect warning_on(editor) == warning
       }
     }
+  })
+}
+
+table Distraction | keys: Str | restarts_wait: Bool {
+  edit_table      | "JK"      | true
+  try_again       | "S"       | true
+  export          | "x"       | false
+  change_panel    | "\t\t"    | false
+  view_finding    | "v"       | false
+}
+
+// A slow disk freezes the screen, as a slow check does, and a finding's dialog covers the warning.
+test "however I time my keys, O counts only once I've had a second to read the warning" (seed: u64)
+    with scenarios {
+  var rng = random.new(seed)
+  scenarios.run(main.main, autostart: false, () => {
+    editor = overtaken()
+    if rng.chance(0.5) { set_disk_fault(:slow(700ms), optional: true) }
+    var seen = 0s  // how long the warning has been on the screen since the last edit or S
+    editor.type_text("JK")
+    for _ in 0..12 {
+      distraction = Distraction.all[rng.below(Distraction.all.size)]
+      if distraction.restarts_wait { seen = 0s }
+      editor.type_text(distraction.keys)
+      for _ in 0..rng.below(13) {
+        if seen == 900ms { break }
+        wait(100ms)
+        if warning_on(editor) == :overwrite { seen += 100ms }
+      }
+
+      editor.type_text(if distraction == :view_finding { "vO" } else { "O" })
+    }
+
+    wait(30s)
+    expect read_file("rules.json") == theirs
+    editor.type_text("O")
+    expect becomes_true(5s, () => read_file("rules.json") == saved(three_rows))
   })
 }
 
