@@ -10,6 +10,7 @@
 5. A merge is offered only when no case's outcome would change.
 6. What I'm shown is about the table as it is now, after every edit and every undo.
 7. I don't lose work: an edit is saved or I'm told that it isn't, and nobody else's file is overwritten.
+   Another's change to my table is overwritten only after I've had time to read the warning.
 8. A change to a column's decimal places, range or choices keeps the outcome of every case that's
    still possible.
 9. A conflict is never shown as meant if it has a case, an outcome or an order that my mark doesn't
@@ -40,8 +41,9 @@
   in its place, in a list of the same length. A column can't change between numbers and choices.
 - Undo goes back to the start of the session, and no further.
 - If a save fails, the screen says so until a later one works. `S` tries again, as each edit does.
-  If another program has changed the file, only `O` overwrites it, and only once that warning has
-  shown for a second since the last edit or `S`.
+  If another program has changed the file, only `O` overwrites it, and only if, when it was pressed, that
+  warning had been on the screen for a second since the last edit or `S`. Time doesn't count while the
+  screen is frozen, or a dialog is open.
   Leaving with an unsaved table prints it and exits with 1.
 - A file that isn't a valid table is refused and left alone. An empty file is a new table.
 - An export replaces only an earlier export or an empty file. It doesn't follow a link named `*.md`

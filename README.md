@@ -139,7 +139,8 @@ or column that you chose, and that the screen draws what was found.
 - A file that can't be read, or whose text is refused, is never opened as a new table.
 - Each save first checks that the file still holds what this run last read, wrote or tried to write, and
   stops if it doesn't. The next section says what that check can miss. Only `O` saves over another's change,
-  and only after a save has found one. Its wait for the warning to be read is only tested.
+  and only after the latest save has found one. That it waits until the warning has been on the screen for
+  a second is only tested.
 - Nothing but a save or an export writes a file.
 
 ## What's checked at run time

@@ -60,6 +60,8 @@ pub fn App.table(self) -> read Table { @sheet.review.table }
 
 pub fn App.has_rows(self) -> Bool { not @table().rows.is_empty() }
 
+pub fn App.has_dialog(self) -> Bool { @form is not none or @is_help_open or @is_finding_open }
+
 pub fn App.selected_finding(self) -> read Finding? { @sheet.findings.get(@cursor.finding) }
 
 pub fn App.step_column(edit self, step: Int) {

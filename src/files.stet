@@ -7,10 +7,12 @@ import ./table_file { Contents }
 
 pub data Failure { message: Text }
 
+// How long the warning of another's change has to show before that can be overwritten.
+const time_to_read = 1s
+
 pub type SaveState =
   | saved
-  | changed_elsewhere
-  | told_of_change  // the same, once the user has had time to read the warning
+  | changed_elsewhere(warned_for: Duration)  // how long the warning has shown since that save
   | failed(Text)
 
 // What this run last read from the table's file or wrote there, and how its latest save went.
@@ -50,7 +52,7 @@ pub fn open(path: Path) -> (Contents, Store) {
 }
 
 fn state_after(error: io.Error) -> SaveState {
-  if error.reason is :changed { :changed_elsewhere } else { :failed("{error}") }
+  if error.reason is :changed { :changed_elsewhere(0s) } else { :failed("{error}") }
 }
 
 spec fn is_own(store: Store, contents: Snapshot) -> Bool {
@@ -84,9 +86,11 @@ pub fn Store.save(edit self, path: Path, table: Table) {
   claim if @attempted is some(attempt) { is_file_of(attempt, table) or is_own(old self, attempt) }
 
   // No other failure can lead to an overwrite.
-  claim (@state == :changed_elsewhere)
+  claim (@state is :changed_elsewhere(_))
     == Snapshot.replace_if_unchanged failed io.Error { reason: :changed, .. }
-  claim @state != :told_of_change
+
+  // Each save starts the wait for an overwrite again.
+  claim not @may_overwrite()
 
   @table = proof_only(table)
   if @attempted is some(attempt) {
@@ -109,15 +113,17 @@ pub fn Store.save(edit self, path: Path, table: Table) {
   (@known, @state) = (Frozen.of(Snapshot { bytes }), :saved)
 }
 
-pub fn Store.mark_told(edit self) {
-  require @state == :changed_elsewhere
+pub fn Store.may_overwrite(self) -> Bool {
+  @state is :changed_elsewhere(warned_for) and warned_for >= time_to_read
+}
 
-  @state = :told_of_change
+pub fn Store.count_time_warned(edit self, time: Duration) {
+  if edit @state is :changed_elsewhere(warned_for) { warned_for += time }
 }
 
 // Saves over another's change, which the user must have been told of.
 pub fn Store.overwrite(edit self, path: Path, table: Table) {
-  proved require @state == :told_of_change
+  proved require @may_overwrite()
   claim if @state == :saved { @table == table }
   claim never uses files except [files.read, Store.save]
 
@@ -134,8 +140,7 @@ pub fn Store.warning(self) -> Text {
 
   match @state {
     :saved => ""
-    :changed_elsewhere | :told_of_change =>
-      "Not saved: another program changed the file. Press O to overwrite it."
+    :changed_elsewhere(_) => "Not saved: another program changed the file. Press O to overwrite it."
     :failed(reason) => "Not saved: {reason}. Press S to try again."
   }
 }

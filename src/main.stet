@@ -29,17 +29,27 @@ claim never uses files except [files.read, Store.save, files.export]
 // How long the program has to finish after a signal such as SIGTERM.
 const time_to_stop = 5s
 
-// How long the warning of another's change shows before O overwrites it. An O that comes sooner was
-// typed ahead.
-const time_to_read = 1s
+// The warning of another's change is timed in steps of this size.
+const warning_step = 50ms
 
-// `revision` is that of the last table that the store was given.
-type State { app: App, store: Store, revision: Size = 0 }
+// `revision` is that of the last table that the store was given, and `idle_since` is when `respond`
+// last returned.
+type State { app: App, store: Store, revision: Size = 0, idle_since: MonotonicTime }
   // No change can go unnoticed.
   claim @revision <= @app.revision
   claim if @revision == @app.revision and @store.state == :saved {
     @store.table == @app.sheet.review.table
   }
+
+// A key doesn't say when it was pressed, and may have waited behind slow work. So only time that's
+// spent waiting for keys counts, which can't pass while an O is queued. A step that's late, as
+// after Ctrl-Z, counts no more than any other.
+fn time_warning(edit state: State) {
+  if state.store.state is not :changed_elsewhere(_) or state.store.may_overwrite() { return }
+  if not state.app.has_dialog() and ui.every("warning", warning_step) {
+    state.store.count_time_warned(min(Clock.monotonic() - state.idle_since, warning_step))
+  }
+}
 
 fn save_changes(edit state: State, path: Path) {
   if state.revision != state.app.revision {
@@ -47,16 +57,11 @@ fn save_changes(edit state: State, path: Path) {
     state.store.save(path, state.app.table())
   }
 
-  if state.store.state == :changed_elsewhere
-      and ui.after("warning {state.revision}", time_to_read) {
-    state.store.mark_told()
-  }
-
   if state.store.state != :saved and ui.is_pressed(:char('S')) {
     state.store.save(path, state.app.table())
   }
 
-  if state.store.state == :told_of_change and ui.is_pressed(:char('O')) {
+  if state.store.may_overwrite() and ui.is_pressed(:char('O')) {
     state.store.overwrite(path, state.app.table())
   }
 
@@ -79,9 +84,11 @@ fn respond(edit state: State, path: Path, report_path: Path, file_name: Str) {
   // Another's change is overwritten only at the key for that.
   claim before Store.overwrite(_, _, _) { last ui.is_pressed(key: :char('O')) returned true }
 
+  time_warning(edit state)
   view.show(edit state.app, file_name)
   save_changes(edit state, path)
   if ui.is_pressed(:char('x'), help: "export") { export(edit state.app, report_path, file_name) }
+  state.idle_since = Clock.monotonic()
 }
 
 fn run(options: Options) -> ui.Ending {
@@ -89,7 +96,7 @@ fn run(options: Options) -> ui.Ending {
   file_name: Text = options.file.text().cut_last('/').1 else options.file.text()
   report_path: Path = if options.report is some(file) { file.path() } else { "./{file_name}.md" }
   (contents, store) = files.open(path)
-  var state = State { app: App(contents.table), store }
+  var state = State { app: App(contents.table), store, idle_since: Clock.monotonic() }
   if contents.lost_marks > 0 {
     lost = wording.lost_marks_text(contents.lost_marks)
     state.app.notice = "{lost} Rows or columns were changed in the file."
