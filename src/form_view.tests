@@ -55,6 +55,33 @@ test "first letters stand for a choice only if they fit just one" {
   expect editor.app.table().rows.map(row => row.cells[0]) == [:one_of([0]), :anything]
 }
 
+// A table with these choices, and a row for each.
+fn lookup(choices: [Text]) -> rules.Table {
+  lines = choices.map(choice => Line { cells: [choice], outcome: "for {choice}" })
+  Sample { headings: [choice_heading("Pack", choices)], lines }.table()
+}
+
+test "a number isn't completed, in a cell or in a trial" {
+  var editor = Editor(lookup(["10", "25", "50"]))
+  editor.press(each("\r{clear}5\r", "\r{clear}10, 5\r", "t5"))
+  expect editor.shows(`"5" isn't one of: 10, 25, 50`)
+  expect editor.app.table() == lookup(["10", "25", "50"])
+  editor.press(escape)
+  editor.set_cell(1, 1, "50")
+  expect editor.app.sheet.texts[0][0] == "50"
+}
+
+test "a choice is completed from letters, and has to be whole once it has a digit" {
+  var editor = Editor(lookup(["A1", "A10", "B20", "late", "unwanted"]))
+  for (typed, cell) in [("b", "B20"), ("a1", "A1"), ("un", "unwanted")] {
+    editor.set_cell(1, 1, typed)
+    expect editor.app.sheet.texts[0][0] == cell
+  }
+
+  editor.set_cell(1, 1, "B2")
+  expect editor.shows(`"B2" isn't one of`)
+}
+
 test "a case is answered as it's typed, on either side of an end" {
   var editor = Editor(refunds([one_row[0], "30..60 | * | late | credit"]))
   editor.press("t29")
