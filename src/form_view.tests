@@ -1,5 +1,7 @@
 import random
+import unicode
 import ./editor { Editor, clear, down, escape, page_down, right, up }
+import ./forms
 import ./helpers { refunds }
 import ./rules
 import ./samples { Line, Sample, by_country, choice_heading }
@@ -80,6 +82,34 @@ test "a choice is completed from letters, and has to be whole once it has a digi
 
   editor.set_cell(1, 1, "B2")
   expect editor.shows(`"B2" isn't one of`)
+}
+
+// With so few characters, one code often begins another.
+fn draw_code(edit rng: random.Rng) -> Text {
+  List.filled_by(rng.between(1, 4), _ => ["0", "5", "9", "a", "É", "-"][rng.below(6)]).join("")
+}
+
+test "whatever I type with a digit in it is taken as written, or else refused" (seed: u64) {
+  var rng = random.new(seed)
+  choices = Set.of(List.filled_by(5, _ => draw_code(edit rng))).keys()
+  table = lookup(choices)
+  for choice in choices {
+    for length in 1..=choice.char_count() {
+      start = choice.char_list()[..length].map(char => "{char}").join("")
+      if not start.bytes.any(byte => byte.is_digit()) { continue }
+      typed = if rng.chance(0.5) { unicode.upper(start) } else { " {unicode.lower(start)} " }
+      var row = forms.edit_row(table, 0, 0), trial = forms.try_case(table.columns, [0])
+      row.fields[0].text = "{choices[0]},{typed}"
+      trial.fields[0].text = typed
+      if choices.find(start) is some(at) {
+        expect row.row(table.columns).cells == [:one_of(Set.of([0, at]).keys())]
+        expect trial.case(table.columns) == [at]
+      } else {
+        expect row.row(table.columns) fails forms.Refusal { field: some(0), .. }
+        expect trial.case(table.columns) fails forms.Refusal { field: some(0), .. }
+      }
+    }
+  }
 }
 
 test "a case is answered as it's typed, on either side of an end" {
