@@ -20,6 +20,7 @@
 11. One `u` puts back all that a rename changed.
 12. A conflict is never shown as meant with an outcome that I didn't sign off for that row, or a
     rewording of it.
+13. A choice that I type with a digit in it is taken as written, or refused.
 
 ## Other rules
 - An exception is a conflict until it's marked as meant, even if the later row is a catch-all.

@@ -54,7 +54,11 @@ Name a file that doesn't exist to start a new table. Each change is saved as it'
 | `*`, or blank | anything |
 | `5` and `5..9` | exactly 5, and 5 to 9 with both ends included |
 | `< 5`, `<= 5`, `> 5`, `>= 5`, `> 5 and <= 9` | just what it says |
-| `late, unwanted` | either choice. Their first letters are enough when you type |
+| `late, unwanted` | either choice |
+
+When you type a choice, in a cell or to try a case, its start is enough if just one choice begins that way
+and you've typed none of the digits 0 to 9. With a digit it has to be the whole choice, in upper or lower
+case, or it's refused. So `un` is `unwanted`, but `5` is never `50`.
 
 A number column has a count of decimal places, and may have a range of possible values. A *case* is
 one possible value for each column, and only those are checked for gaps.
@@ -111,7 +115,7 @@ or column that you chose, and that the screen draws what was found.
 **Ranges** (src/notation.stet)
 - A range that's accepted, from a form or from the file, takes in just the values that pass the
   comparisons that were written, and no number is rounded. That a valid range is accepted is only
-  tested, as are writing a range out and reading a cell of choices.
+  tested, as are writing a range out, and reading or completing choices.
 
 **Changes** (src/merges.stet, src/columns.stet, src/app.stet)
 - A merge that's offered or made changes no case's outcome, and gives none to a case that had none.

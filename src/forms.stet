@@ -38,8 +38,10 @@ fn Form.read<T>(self, field: Size, reader: fn(Str) -> T fails Problem) -> T {
   reader(@fields[field].text) catch e { fail Refusal { field, message: e.message } }
 }
 
-// Spells out a choice if just one starts with what was typed.
+// Spells out a choice if just one starts with what was typed. The start of a number or a code is
+// another number or code, so anything with a digit is left as it is.
 fn spell_out(names: [Text], typed: Str) -> Text {
+  if typed.bytes.any(byte => byte.is_digit()) { return typed }
   start = unicode.name_key(typed)
   if start.is_empty() or start == notation.anything_mark { return typed }
   candidates = names.filter(name => unicode.name_key(name).starts_with(start))
@@ -54,7 +56,7 @@ fn spell_out_choices(column: Column, typed: Str) -> Text {
 fn cell_field(column: Column, cell: Cell) -> Field {
   how = match column.kind {
     :number(_, _) => range_examples
-    :choice(_) => "Put commas between choices. Their first letters are enough."
+    :choice(_) => "Put commas between choices. First letters will do, but not digits."
   }
 
   Field {
