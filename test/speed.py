@@ -1,6 +1,7 @@
 #!/usr/bin/env python3
-"""Opens and edits large tables in which many rows could be merged, in under 10 seconds each."""
+"""Opens and edits large tables in which many rows could be merged, in seconds and not minutes."""
 import contextlib
+import itertools
 import json
 import resource
 
@@ -21,14 +22,14 @@ def write(columns, rows):
 
 
 @contextlib.contextmanager
-def quick_editor(name):
+def quick_editor(name, limit=10):
     """Counts the processor's time and not the clock's, so that a busy machine changes little."""
     start = sum(resource.getrusage(resource.RUSAGE_CHILDREN)[:2])
     with editor("speed.json", seconds=40) as press:
         yield press
     cost = sum(resource.getrusage(resource.RUSAGE_CHILDREN)[:2]) - start
     print(f"{cost:.2f} s for {name}")
-    assert cost < 10
+    assert cost < limit
 
 
 rows = []
@@ -46,3 +47,15 @@ with quick_editor("a lookup table") as press:
     press("", "0 conflicts, 0 hidden rows, 0 gaps")
     press("v", "Rows 1 and 4")
     press("v", "Findings")
+
+# Each of these tables has 1,000 rows, which are of two kinds in turn, and maybe one more on top.
+PRODUCT_CELLS = ["*", "p{at}"]
+DAYS_CELLS = ["*", "{at}", "<= {at}", ">= {at}"]
+KINDS = list(itertools.product(PRODUCT_CELLS, DAYS_CELLS))
+for kinds in itertools.combinations_with_replacement(KINDS, 2):
+    for top, outcomes in [([], 3), ([("*", ">= 0", "top")], 2)]:
+        cells = [[cell.format(at=at) for cell in kind] for at in range(500) for kind in kinds]
+        rows = [(*row, f"o{at % outcomes}") for at, row in enumerate(cells)]
+        write([products(500), DAYS], top + rows)
+        with quick_editor(f"{top} above {kinds}", limit=20) as press:
+            press("", "Findings")
