@@ -116,8 +116,25 @@ fn outer_end(a: End?, b: End?, is_low: Bool) -> End? {
   if (one.value < other.value) == is_low { one } else { other }
 }
 
+// Whether there's a number after the end of one range and before the start of the other.
+fn is_short_of(one: Range, other: Range) -> Bool {
+  high = one.high else return false
+  low = other.low else return false
+  after = if high.is_included { high.value + 1 } else { high.value }
+  if low.is_included { after < low.value } else { after <= low.value }
+}
+
+fn leave_hole(a: Cell, b: Cell) -> Bool {
+  (:range(one), :range(other)) = (a, b) else return false
+  is_short_of(one, other) or is_short_of(other, one)
+}
+
 // Returns the narrowest cell that accepts all that either of these does.
 fn spanning_cell(a: Cell, b: Cell) -> Cell {
+  claim every value: Int {
+    leave_hole(a, b) or result.accepts(value) == (a.accepts(value) or b.accepts(value))
+  }
+
   match (a, b) {
     (:anything, _) | (_, :anything) => :anything
     (:one_of(these), :one_of(those)) => :one_of(Set.of(these + those).keys().sorted())
@@ -134,6 +151,7 @@ fn is_covered(region: Region, covers: [Region]) -> Bool { find_uncovered(region,
 
 // Returns one row's cells for exactly the cases of two rows, if there are such cells.
 fn joined_cells(table: Table, regions: [Region], first: Size, second: Size) -> List<Cell>? {
+  proved require are_regions_of(regions, table)
   claim if result is some(cells) {
     every case: List<Int> {
       if is_case(table.columns, case) {
@@ -142,58 +160,77 @@ fn joined_cells(table: Table, regions: [Region], first: Size, second: Size) -> L
     }
   }
 
-  (a, b) = (regions[first], regions[second])
-  cells = List.filled_by(table.columns.size, at => {
-    spanning_cell(table.rows[first].cells[at], table.rows[second].cells[at])
-  })
-
-  joined = region_of(table.columns, cells)
-  if is_covered(joined, [a, b]) and is_covered(a, [joined]) and is_covered(b, [joined]) {
-    cells
-  } else {
-    none
+  (a, b) = (table.rows[first].cells, table.rows[second].cells)
+  for at, cell in a {
+    if leave_hole(cell, b[at]) { return none }
   }
+
+  if not regions[first].lines_up_with(regions[second]) { return none }
+  List.filled_by(table.columns.size, at => spanning_cell(a[at], b[at]))
 }
 
-// A quick test that rules out most pairs. Two rows can only make one if one is inside the other, or
-// they differ in a single column.
-fn may_join(a: Region, b: Region) -> Bool {
-  a.count_sides_outside(b) * b.count_sides_outside(a) <= 1
-}
-
-// A merge moves the second row's cases up, past the rows in between. This returns whether it would
-// take a case from one of those that has another outcome.
-fn would_overtake(table: Table, regions: [Region], first: Size, second: Size) -> Bool {
-  claim if not result {
-    every between in first + 1..second {
-      every case: List<Int> {
-        if table.rows[between].outcome != table.rows[second].outcome
-            and holds(regions[between], case)
-            and holds(regions[second], case) {
-          is_in_any(regions[..between], case)
-        }
+// A merge moves the second row's cases up, past the rows in between. This says that it takes no
+// case from any of `from..to` that has another outcome.
+spec fn can_pass(table: Table, regions: [Region], second: Int, from: Int, to: Int) -> Bool {
+  every between in from..to {
+    every case: List<Int> {
+      if table.rows[between].outcome != table.rows[second].outcome
+          and holds(regions[between], case)
+          and holds(regions[second], case) {
+        is_in_any(regions[..between], case)
       }
     }
   }
+}
+
+// Returns the first row between these two that the second can't pass, or `second` if there's none.
+fn find_obstacle(
+  table: Table,
+  regions: [Region],
+  reach: [Reach],
+  first: Size,
+  second: Size,
+) -> Size {
+  claim result <= second and can_pass(table, regions, second, first + 1, result)
 
   for between in first + 1..second {
     if table.rows[between].outcome == table.rows[second].outcome { continue }
     shared = regions[between].shared_with(regions[second]) else continue
-    if not is_covered(shared, regions[..between]) { return true }
+
+    // A case that the row is known to decide often saves a search.
+    if reach[between] is :decides(case) and matches(table.rows[second].cells, case) {
+      return between
+    }
+
+    if not is_covered(shared, regions[..between]) { return between }
   }
 
-  false
+  second
 }
 
-fn find_merge(table: Table, regions: [Region], first: Size, second: Size) -> Merge? {
+// `obstacle` is what `find_obstacle` last gave for the second row. It holds until `first` gets
+// there, so no row in between is looked at twice.
+fn find_merge(
+  table: Table,
+  regions: [Region],
+  reach: [Reach],
+  first: Size,
+  second: Size,
+  edit obstacle: Size,
+) -> Merge? {
   require first < second < table.rows.size
   proved require are_regions_of(regions, table)
+  proved require obstacle <= second and can_pass(table, regions, second, first + 1, obstacle)
+  claim obstacle <= second and can_pass(table, regions, second, first + 1, obstacle)
   claim if result is some(merge) { is_safe(table, merge) }
 
   if table.rows[first].outcome != table.rows[second].outcome { return none }
-  if not may_join(regions[first], regions[second]) { return none }
   cells = try joined_cells(table, regions, first, second)
-  if would_overtake(table, regions, first, second) { return none }
+  if obstacle <= first {
+    obstacle = find_obstacle(table, regions, reach, first, second)
+  }
+
+  if obstacle < second { return none }
   merge = Merge { first, second, cells }
   prove every case: List<Int> {
     if is_case(table.columns, case) {
@@ -225,12 +262,13 @@ pub fn find_merges(table: Table, reach: [Reach]) -> List<Merge> {
   claim every merge in result { is_safe(table, merge) }
 
   regions = row_regions(table)
-  var merges = List<Merge>()
+  var merges = List<Merge>(), obstacles = List.filled(table.rows.size, Size(0))
   for first in 0..table.rows.size {
     if reach[first] is :hidden(_) { continue }
     for second in first + 1..table.rows.size {
       if reach[second] is :hidden(_) { continue }
-      if find_merge(table, regions, first, second) is some(merge) { merges.push(merge) }
+      found = find_merge(table, regions, reach, first, second, edit obstacles[second])
+      if found is some(merge) { merges.push(merge) }
     }
   }
 

@@ -14,8 +14,17 @@ pub spec fn is_in_any(regions: [Region], case: [Int]) -> Bool {
   any region in regions { holds(region, case) }
 }
 
+pub spec fn has_sides_of(region: Region, columns: [Column], cells: [Cell]) -> Bool {
+  region.sides.size == cells.size == columns.size and every at in 0..cells.size {
+    every value: Int {
+      region.sides[at].has(value) == (columns[at].allows(value) and cells[at].accepts(value))
+    }
+  }
+}
+
 pub fn region_of(columns: [Column], cells: [Cell]) -> Region {
   require cells.size == columns.size
+  claim has_sides_of(result, columns, cells)
   claim every case: List<Int> {
     holds(result, case) == (is_case(columns, case) and matches(cells, case))
   }
@@ -101,7 +110,25 @@ fn Region.side_outside(self, other: Region) -> Size? {
   none
 }
 
-pub fn Region.count_sides_outside(self, other: Region) -> Size {
+// Whether one of these regions is inside the other, or they differ in a single column.
+pub fn Region.lines_up_with(self, other: Region) -> Bool {
+  // Then mixing their values gives no new case.
+  claim every case: List<Int> {
+    if result
+        and case.size == @sides.size
+        and every at in 0..case.size { @sides[at].has(case[at]) or other.sides[at].has(case[at]) } {
+      holds(self, case) or holds(other, case)
+    }
+  }
+
+  at = @side_outside(other) else return true
+  other_at = other.side_outside(self) else return true
+  at == other_at and every later in at + 1..@sides.size {
+    @sides[later].is_within(other.sides[later]) and other.sides[later].is_within(@sides[later])
+  }
+}
+
+fn Region.count_sides_outside(self, other: Region) -> Size {
   var count = 0
   for at, side in @sides {
     if not side.is_within(other.sides[at]) { count += 1 }
@@ -185,7 +212,7 @@ pub fn find_uncovered(region: Region, covers: [Region]) -> List<Int>? {
 
 pub spec fn are_regions_of(regions: [Region], table: Table) -> Bool {
   regions.size == table.rows.size and every at in 0..regions.size {
-    every case: List<Int> {
+    has_sides_of(regions[at], table.columns, table.rows[at].cells) and every case: List<Int> {
       holds(regions[at], case)
         == (is_case(table.columns, case) and matches(table.rows[at].cells, case))
     }

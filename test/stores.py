@@ -1,4 +1,4 @@
-"""A table of 1,000 rows whose check is slow, since a column has many choices."""
+"""A table of 1,000 rows whose check is slow, since most of them conflict in a column of many choices."""
 import json
 from pathlib import Path
 
@@ -9,7 +9,7 @@ def write_stores(name):
             {"kind": "number", "name": "Days"},
             {"kind": "choice", "name": "Store", "choices": ", ".join(f"s{at}" for at in range(6000))},
         ],
-        "rows": [{"cells": [f"{at}", "*"], "outcome": f"o{at % 3}"} for at in range(1000)],
+        "rows": [{"cells": [f">= {at}", "*"], "outcome": f"o{at % 3}"} for at in range(1000)],
     }
     Path(name).write_text(json.dumps(table))
 
