@@ -11,6 +11,7 @@ import extra/term_ui as ui
 import ./app { App }
 import ./files { Failure, Store }
 import ./report
+import ./sheet { Sheet }
 import ./table_file
 import ./view
 import ./wording
@@ -80,6 +81,9 @@ fn respond(edit state: State, path: Path, report_path: Path, file_name: Str) {
   // After every key, the table on the screen is the one that was saved, or else there's a warning.
   claim state.app.warning.is_empty() == (state.store.state == :saved)
   claim if state.store.state == :saved { state.store.table == state.app.sheet.review.table }
+
+  // However long a check takes, no edit waits for it to be saved.
+  claim before Sheet.new(checked) { Store.save(table: checked) called }
 
   // Another's change is overwritten only at the key for that.
   claim before Store.overwrite(_, _, _) { last ui.is_pressed(key: :char('O')) returned true }
