@@ -41,6 +41,8 @@
 - A change to a column is refused if a row's cell couldn't be kept. A choice is renamed by changing it
   in its place, in a list of the same length. A column can't change between numbers and choices.
 - Undo goes back to the start of the session, and no further.
+- An edit is saved before it's checked. If the terminal is closed or SIGTERM comes meanwhile, the program
+  ends once the check has, however long that takes. Keys that were typed during the check may be dropped.
 - If a save fails, the screen says so until a later one works. `S` tries again, as each edit does.
   If another program has changed the file, only `O` overwrites it, and only if, when it was pressed, that
   warning had been on the screen for a second since the last edit or `S`. Time doesn't count while the

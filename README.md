@@ -94,7 +94,7 @@ or column that you chose, and that the screen draws what was found.
   unless 100 are listed and the list says that there are more.
 - A row is called hidden exactly when it decides no case. Every other row decides its example.
 - A row is labelled "conflict" exactly when it's in an open conflict and isn't hidden.
-- The findings and the labels are always about the table as it is now.
+- After every key, the findings and the labels are about the table as it is now.
 - The text of a finding's example has every column's name, and the value that was found for it. The rest
   of the wording is only tested, such as row numbers and the conditions of a gap or a merge.
 
@@ -140,6 +140,8 @@ or column that you chose, and that the screen draws what was found.
 **Saving** (src/main.stet, src/files.stet)
 - After every key, the table is the one that was last read or saved, or else there's a warning to show.
   That the file's text reads back as the same table, with its marks, is only tested.
+- No edit is checked until a save of it has been tried. That a signal or a closed terminal doesn't cut that
+  save short is only tested.
 - A file that can't be read, or whose text is refused, is never opened as a new table.
 - Each save first checks that the file still holds what this run last read, wrote or tried to write, and
   stops if it doesn't. The next section says what that check can miss. Only `O` saves over another's change,

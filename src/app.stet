@@ -17,46 +17,50 @@ pub data Cursor { row: Size = 0, column: Size = 0, finding: Size = 0 }
 // A table to go back or forward to, and a name for the change in between.
 type Version { table: Frozen<Table>, cursor: Cursor, change: Text }
 
+// A change that has been made, and isn't on the screen until it has been checked.
+type Unchecked { table: Table, cursor: Cursor }
+
 // The screen copies this for each key, so whatever is large is shared.
 pub type App {
   pub readonly sheet: Frozen<Sheet>,
-  pub readonly revision: Size = 0,  // counts the changes of the table
   pub cursor: Cursor = Cursor {},
   pub notice: Text = "",   // what the last key did
   pub warning: Text = "",  // stays until the table is saved
   pub form: Form? = none,
   pub is_help_open: Bool = false,
   pub is_finding_open: Bool = false,
+  unchecked: Unchecked? = none,
   past: List<Version> = [],
   future: List<Version> = [],
 }
-  // The table is saved when the revision moves on, so it never changes without that.
-  claim every method {
-    @revision > old @revision
-      or (@revision == old @revision and identical(@sheet.review.table, old @sheet.review.table))
-  }
+  // A change waits for `check`, so that it can be saved first.
+  claim every method except [check] { identical(@sheet.review.table, old @sheet.review.table) }
   // Each change adds the table from before it to the history, and nothing else touches that.
-  claim every method except [undo, redo, show_table] {
-    if @sheet.review.table == old @sheet.review.table {
+  claim every method except [undo, redo, set_table] {
+    if latest_of(@sheet, @unchecked) == latest_of(old @sheet, old @unchecked) {
       @past == old @past
     } else {
-      is_pushed(old @past, old @sheet.review.table, @past)
+      is_pushed(old @past, latest_of(old @sheet, old @unchecked), @past)
     }
   }
+
+fn latest_of(sheet: Sheet, unchecked: Unchecked?) -> read Table {
+  if unchecked is some(change) { change.table } else { sheet.review.table }
+}
 
 spec fn is_pushed(before: [Version], table: Table, after: [Version]) -> Bool {
   after.last() is some(last) and last.table.value == table and after[..after.size - 1] == before
 }
 
-pub spec fn counts_changes(before: App, after: App) -> Bool {
-  after.revision > before.revision
-    or (after.revision == before.revision
-      and identical(after.sheet.review.table, before.sheet.review.table))
-}
-
 pub fn App.new(take table: Table) -> App { App { sheet: Frozen.of(Sheet(table)) } }
 
+// The table that's on the screen.
 pub fn App.table(self) -> read Table { @sheet.review.table }
+
+// The same, with any change that hasn't been checked yet.
+pub fn App.latest(self) -> read Table { latest_of(@sheet, @unchecked) }
+
+pub fn App.needs_check(self) -> Bool { @unchecked is not none }
 
 pub fn App.has_rows(self) -> Bool { not @table().rows.is_empty() }
 
@@ -70,12 +74,20 @@ pub fn App.step_column(edit self, step: Int) {
 
 fn last_index(count: Size) -> Size { max(count - 1, 0) }
 
-// Every change of the table comes through here, and is checked afresh.
-fn App.show_table(edit self, take table: Table, cursor: Cursor) {
-  claim @sheet.review.table == old table
+// Every change of the table comes through here.
+fn App.set_table(edit self, take table: Table, cursor: Cursor) {
+  require not @needs_check()
+  claim @latest() == old table
 
+  @unchecked = Unchecked { table, cursor }
+}
+
+// Checks a changed table afresh, and shows it. Call this after each key.
+pub fn App.check(edit self) {
+  claim not @needs_check() and identical(@table(), (old self).latest())
+
+  Unchecked { table, cursor } = @unchecked.take() else return
   @sheet = Frozen.of(Sheet(table))
-  @revision += 1
   @cursor = Cursor {
     row: min(cursor.row, last_index(@table().rows.size)),
     column: min(cursor.column, @table().columns.size),
@@ -96,15 +108,15 @@ fn App.change(edit self, take table: Table, cursor: Cursor, change: Str) {
 
   @past.push(@version(change))
   @future.clear()
-  @show_table(table, cursor)
+  @set_table(table, cursor)
   @notice = "{change}."
 }
 
 pub fn App.undo(edit self) {
   // It brings back the latest table in the history, and keeps this one for a redo.
   claim (old @past).is_empty()
-    or (is_pushed(@past, @sheet.review.table, old @past)
-      and is_pushed(old @future, old @sheet.review.table, @future))
+    or (is_pushed(@past, @latest(), old @past)
+      and is_pushed(old @future, (old self).latest(), @future))
 
   earlier = @past.pop() else {
     @notice = "There's nothing to undo."
@@ -112,14 +124,14 @@ pub fn App.undo(edit self) {
   }
 
   @future.push(@version(earlier.change))
-  @show_table(earlier.table.value, earlier.cursor)
+  @set_table(earlier.table.value, earlier.cursor)
   @notice = "Undone: {earlier.change}."
 }
 
 pub fn App.redo(edit self) {
   claim (old @future).is_empty()
-    or (is_pushed(@future, @sheet.review.table, old @future)
-      and is_pushed(old @past, old @sheet.review.table, @past))
+    or (is_pushed(@future, @latest(), old @future)
+      and is_pushed(old @past, (old self).latest(), @past))
 
   later = @future.pop() else {
     @notice = "There's nothing to redo."
@@ -127,7 +139,7 @@ pub fn App.redo(edit self) {
   }
 
   @past.push(@version(later.change))
-  @show_table(later.table.value, later.cursor)
+  @set_table(later.table.value, later.cursor)
   @notice = "Redone: {later.change}."
 }
 
@@ -292,14 +304,14 @@ pub fn App.start_filling_gap(edit self, take cells: List<Cell>) {
 }
 
 pub fn App.accept_merge(edit self, merge: Merge) {
-  require @sheet.review.merges.has(merge)
+  require not @needs_check() and @sheet.review.merges.has(merge)
 
   // The merge is made, and no case's outcome changes.
-  claim @sheet.review.table.rows == merges.rows_after(old @sheet.review.table.rows, merge)
-  claim @sheet.review.table.columns == old @sheet.review.table.columns
+  claim @latest().rows == merges.rows_after(old @sheet.review.table.rows, merge)
+  claim @latest().columns == old @sheet.review.table.columns
   claim every case: List<Int> {
-    if is_case(@sheet.review.table.columns, case) {
-      outcome(@sheet.review.table.rows, case) == outcome(old @sheet.review.table.rows, case)
+    if is_case(@latest().columns, case) {
+      outcome(@latest().rows, case) == outcome(old @sheet.review.table.rows, case)
     }
   }
 

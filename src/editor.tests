@@ -12,7 +12,8 @@ pub const page_down = "\x1b[6~"
 pub const escape = "\x1b"
 pub const clear = "\x15"
 
-pub data Editor { app: App, session: ui.Session, screen: Text = "" }
+// `changes` counts the changes of the table, undos included.
+pub data Editor { app: App, session: ui.Session, screen: Text = "", changes: Size = 0 }
 
 pub fn Editor.new(take table: Table, size: (Int, Int) = (80, 24)) -> Editor {
   var editor = Editor { app: App(table), session: ui.Session.new(size) }
@@ -24,6 +25,8 @@ pub fn Editor.press(edit self, keys: Str) {
   @session.send_keys(keys)
   frame = @session.render((edit provider) => with ui.View = edit provider {
     view.show(edit @app, "rules.json")
+    if @app.needs_check() { @changes += 1 }
+    @app.check()
   })
 
   @screen = frame.text()

@@ -161,7 +161,7 @@ test "a trial starts from the selected finding's example" {
 test "a case can be tried before there are rows, and changes nothing" {
   var editor = Editor(refunds([]))
   editor.press("t5\r\r\r")
-  expect editor.app.form is none and editor.app.revision == 0
+  expect editor.app.form is none and editor.changes == 0
 }
 
 test "typing a drawn table's rows gives the table that its file does" (seed: u64) {
@@ -175,7 +175,7 @@ test "a form that's accepted as it opened changes no row or column" (seed: u64) 
   sample = Sample(seed)
   var editor = Editor(sample.table())
   editor.press("\r\r{down}".repeat(sample.lines.size) + "e\r{right}".repeat(sample.headings.size))
-  expect editor.app.form is none and editor.app.revision == 0
+  expect editor.app.form is none and editor.changes == 0
 }
 
 test "a case that's tried gets the first row that fits it, and names the others" (seed: u64) {

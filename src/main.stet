@@ -27,20 +27,17 @@ Options is cli.Cli { file as "FILE", report as "--export REPORT" }
 // Only the store and the export write files, and each has rules about what it may replace.
 claim never uses files except [files.read, Store.save, files.export]
 
-// How long the program has to finish after a signal such as SIGTERM.
-const time_to_stop = 5s
+// After a signal such as SIGTERM, the program finishes the key that it's on, however long that
+// takes. Only then can it print a table that couldn't be saved.
+const time_to_stop = Duration.from_ms(Int.max_value())
 
 // The warning of another's change is timed in steps of this size.
 const warning_step = 50ms
 
-// `revision` is that of the last table that the store was given, and `idle_since` is when `respond`
-// last returned.
-type State { app: App, store: Store, revision: Size = 0, idle_since: MonotonicTime }
+// `idle_since` is when `respond` last returned.
+type State { app: App, store: Store, idle_since: MonotonicTime }
   // No change can go unnoticed.
-  claim @revision <= @app.revision
-  claim if @revision == @app.revision and @store.state == :saved {
-    @store.table == @app.sheet.review.table
-  }
+  claim if @store.state == :saved { @store.table == @app.sheet.review.table }
 
 // A key doesn't say when it was pressed, and may have waited behind slow work. So only time that's
 // spent waiting for keys counts, which can't pass while an O is queued. A step that's late, as
@@ -53,9 +50,10 @@ fn time_warning(edit state: State) {
 }
 
 fn save_changes(edit state: State, path: Path) {
-  if state.revision != state.app.revision {
-    state.revision = state.app.revision
-    state.store.save(path, state.app.table())
+  if state.app.needs_check() {
+    // A signal may have come already, while a form was being read.
+    as_cleanup(() => state.store.save(path, state.app.latest()))
+    state.app.check()
   }
 
   if state.store.state != :saved and ui.is_pressed(:char('S')) {
@@ -79,6 +77,7 @@ fn export(edit app: App, path: Path, title: Str) {
 // Draws the screen and handles a key.
 fn respond(edit state: State, path: Path, report_path: Path, file_name: Str) {
   // After every key, the table on the screen is the one that was saved, or else there's a warning.
+  claim not state.app.needs_check()
   claim state.app.warning.is_empty() == (state.store.state == :saved)
   claim if state.store.state == :saved { state.store.table == state.app.sheet.review.table }
 

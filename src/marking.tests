@@ -220,7 +220,7 @@ test "a merged row's mark takes in the values that a new decimal place puts betw
 test "m acts only in the findings, and M only in the rules" {
   var editor = Editor(policy())
   editor.press("m\tM")
-  expect editor.app.form is none and editor.app.revision == 0
+  expect editor.app.form is none and editor.changes == 0
 }
 
 test "a reason that's pasted stays on one line" {

@@ -53,7 +53,7 @@ pub type Review {
   claim every merge in @merges { merges.is_safe(@table, merge) }
 
 pub fn Review.new(take table: Table) -> Review {
-  claim result.table == old table
+  claim identical(result.table, old table)
 
   row_reach = find_reach(table)
   found = find_gaps(table, max_listed_gaps)

@@ -59,7 +59,7 @@ fn statuses_of(checked: Review) -> List<Status> {
 }
 
 pub fn Sheet.new(take table: Table) -> Sheet {
-  claim result.review.table == old table
+  claim identical(result.review.table, old table)
 
   titles = table.columns.map(column => column.name) + [outcome_title]
   texts = table.rows.map(row => notation.cell_texts(table.columns, row.cells) + [row.outcome])

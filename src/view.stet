@@ -2,7 +2,7 @@
 // state only inside a handler.
 import extra/term_ui as ui
 import extra/tui { Color, Run, Style }
-import ./app { App, counts_changes }
+import ./app { App }
 import ./form_view
 import ./grid
 import ./help
@@ -112,7 +112,7 @@ fn rules_panel(edit app: App, file_name: Str) {
 }
 
 fn draw(edit app: App, file_name: Str, screen_rows: Size) {
-  claim counts_changes(old app, app)
+  claim identical(app.sheet.review.table, old app.sheet.review.table)
 
   ui.intercept_keys(_ => {
     app.notice.clear()
@@ -145,7 +145,7 @@ fn draw(edit app: App, file_name: Str, screen_rows: Size) {
 }
 
 pub fn show(edit app: App, file_name: Str) {
-  claim counts_changes(old app, app)
+  claim identical(app.sheet.review.table, old app.sheet.review.table)
 
   ui.with_size((_, rows) => draw(edit app, file_name, rows))
 }

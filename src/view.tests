@@ -256,6 +256,6 @@ test "whatever is pressed, the findings are those of the table, and undo restore
   }
 
   editor.press(escape)
-  editor.press("u".repeat(editor.app.revision))
+  editor.press("u".repeat(editor.changes))
   expect editor.app.table() == flawed()
 }
