@@ -46,7 +46,7 @@ Name a file that doesn't exist to start a new table. Each change is saved as it'
 | `t` | try a case |
 | `x` | export the rules, an example of each and the findings, as Markdown |
 | `u` `r` | undo, redo |
-| `S` `O` | after "Not saved": try again, overwrite another program's change |
+| `S` `O` | after "Not saved": try again, overwrite another program's change once you've had a second to read that |
 | `?` `q` | help, quit |
 
 | A cell | Matches |
@@ -168,12 +168,39 @@ replace, and saving or printing the table on the way out.
   their text and checked against the rows as they were typed.
 - Long findings and large forms are read off screens of drawn sizes.
 - The whole program runs on a simulated machine, with every kind of change, a power cut, a full disk,
-  failed syncs, another program's writes and two editors on one file.
+  failed syncs, another program's writes and two editors on one file. `O` is pressed at drawn times.
+- The built program is timed on large tables of many shapes. During a slow check it's given an early `O`,
+  SIGTERM and a closed terminal.
 
 ## Limits
 
-The checks run at each edit, and the screen waits for them. A table of 1,000 rows and 10 columns took
-0.2 seconds, or up to 4 if a column had 250 choices. The time grows with the square of the rows, and
-can grow much faster with dozens of columns. 2,000 marks added less than 0.1 seconds to most edits of
-such a table. Where each row listed 1,000 choices, they took an edit from 0.4 seconds to 0.7.
-Renaming an outcome takes about as long as any other edit.
+The checks run on opening and after each edit, and the screen waits for them. The edit is saved first, but
+Ctrl-C, SIGTERM and closing the terminal don't end the program until the check is over. These times were
+measured on one machine:
+
+| Table | What was done | Seconds |
+|-|-|-|
+| 1,000 rows and 10 columns | an edit | 0.2, or up to 4 if a column had 250 choices |
+| 1,000 rows, with 500 choices, a number column and 250,000 conflicts | opening it | 1.3 |
+| the same | adding a row that hides 499 more, or opening it then | 0.6 |
+| 1,000 rows of overlapping bands such as `<= 30`, with 500 choices | opening it | 1 to 7 |
+| a lookup table of 4,000 rows, one for each choice, with three outcomes | opening it, or an edit | 1.5 |
+
+The time usually grows with the square of the rows. It can grow with their cube if many overlap, and much
+faster with dozens of columns. Every finding is kept in memory: that lookup table has 2.7 million possible
+merges, and an edit of it took 1.7 GB.
+
+2,000 marks added less than 0.1 seconds to most edits of 1,000 rows. Where each row listed 1,000 choices,
+they took an edit from 0.4 seconds to 0.7. Renaming an outcome takes about as long as any other edit.
+
+A column of many choices can be slow, even if every cell in it is `*`. With 40,000 choices:
+
+| Table | What was done | Seconds |
+|-|-|-|
+| 1,000 rows that don't overlap, each for one number of days | moving a row | 1.7 |
+| 1,000 rows that all overlap, as `>= 0`, `>= 1` and so on | moving a row | 55 |
+| the same, as `<= 0`, `<= 1` and so on | opening it | 98 |
+| one row, where every choice has a digit | filling the gap | 0.1 |
+| one row, where no choice has a digit | filling the gap | 60 |
+
+That last time is for any row's form that lists nearly all of those choices.
