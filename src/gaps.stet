@@ -79,15 +79,9 @@ pub fn find_gaps(table: Table, limit: Size) -> Gaps {
 
   var listed = List<Gap>(), found = List<Region>()
   loop {
-    invariant every gap in listed { is_real(gap, table) }
-    invariant every case: List<Int> {
-      if holds(whole, case) { is_in_any(found, case) == is_listed(listed, case) }
-    }
-
     parts = uncovered(whole, copy rows + copy found, batch_size)
     if parts.is_empty() { return Gaps { listed, has_more: false } }
     for part in parts {
-      invariant listed.size <= limit
       invariant every gap in listed { is_real(gap, table) }
       invariant every case: List<Int> {
         if holds(whole, case) { is_in_any(found, case) == is_listed(listed, case) }

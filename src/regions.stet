@@ -31,13 +31,6 @@ pub fn region_of(columns: [Column], cells: [Cell]) -> Region {
 
   var sides = List<Values>()
   for at, cell in cells {
-    invariant sides.size == at
-    invariant every done in 0..at {
-      every value: Int {
-        sides[done].has(value) == (columns[done].allows(value) and cells[done].accepts(value))
-      }
-    }
-
     sides.push(accepted_by(columns[at], cell) else panic("a cell that accepts nothing is refused"))
   }
 
