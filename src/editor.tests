@@ -2,6 +2,7 @@
 import extra/term_ui as ui
 import ./app { App }
 import ./rules { Table }
+import ./table_file
 import ./view
 
 pub const up = "\x1b[A"
@@ -20,6 +21,9 @@ pub fn Editor.new(take table: Table, size: (Int, Int) = (80, 24)) -> Editor {
   editor.press("")
   editor
 }
+
+// Opens the text of a table's file.
+pub fn reopened(text: Str) -> Editor { Editor(table_file.decode(text).table) }
 
 pub fn Editor.press(edit self, keys: Str) {
   @session.send_keys(keys)

@@ -1,7 +1,7 @@
 // Tables for tests, and a model that judges a small table by trying every one of its cases.
 import ./marks
 import ./notation
-import ./rules { Column, End, Range, Row, Table }
+import ./rules { Column, End, Places, Range, Row, Table }
 
 // Reads a row such as "<= 30 | * | damaged | refund".
 pub fn row_of(columns: [Column], line: Str) -> Row {
@@ -11,7 +11,15 @@ pub fn row_of(columns: [Column], line: Str) -> Row {
   row
 }
 
-fn table_of(take columns: List<Column>, lines: [Str]) -> Table {
+pub fn number_column(name: Str, places: Places, allowed: Str) -> Column {
+  Column { name, kind: :number(places, notation.read_range(allowed, places)) }
+}
+
+pub fn choice_column(name: Str, take choices: List<Text>) -> Column {
+  Column { name, kind: :choice(choices) }
+}
+
+pub fn table_of(take columns: List<Column>, lines: [Str]) -> Table {
   var table = Table { columns }
   for line in lines { table.rows.push(row_of(table.columns, line)) }
   table

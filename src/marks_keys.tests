@@ -1,36 +1,11 @@
-// Marks a refund policy's conflicts from the keyboard, and then changes the policy.
-import ./editor { Editor, clear, down, escape, left }
+// Marks conflicts from the keyboard, and then changes the table. The tests that call marks.stet
+// directly are in marks.tests.
+import ./editor { Editor, clear, down, escape, left, reopened }
+import ./helpers { number_column, table_of }
+import ./policy { policy, signed_off }
 import ./report
-import ./rules { Table }
-import ./samples { Line, Sample, choice_heading, number_heading }
 import ./table_file
 import ./wording
-
-pub fn table_of(take headings: List<samples.Heading>, rows: [Str]) -> Table {
-  lines = rows.map(row => {
-    parts = row.split_text(" | ").map(part => copy part)
-    Line { cells: parts[..headings.size], outcome: parts[headings.size] }
-  })
-
-  Sample { headings, lines }.table()
-}
-
-fn policy() -> Table {
-  headings: List<samples.Heading> = [
-    number_heading("Days", 0, ">= 0"),
-    number_heading("Amount", 2, "> 0"),
-    choice_heading("Reason", ["damaged", "late", "unwanted"]),
-    choice_heading("Receipt", ["yes", "no"]),
-  ]
-  table_of(headings, [
-    "* | * | * | no | no refund",
-    "<= 90 | * | damaged | * | refund",
-    "<= 30 | * | late, unwanted | * | refund",
-    "30..60 | * | late, unwanted | * | store credit",
-    "* | > 500 | * | * | manager",
-    "* | * | * | * | no refund",
-  ])
-}
 
 // Rows are counted from 1 in these tests.
 fn Editor.open_pairs(self) -> List<(Int, Int)> {
@@ -41,19 +16,6 @@ fn Editor.open_pairs(self) -> List<(Int, Int)> {
 fn Editor.example_days(self) -> Int {
   @screen.cut_text("Example: Days = ").1?.cut(',').0.to_int() else panic("there's an example")
 }
-
-pub fn signed_off(first_reason: Str = "Needs a receipt") -> Editor {
-  var editor = Editor(policy())
-  expect editor.shows("Findings: 12 conflicts, 0 hidden rows, 0 gaps ─")
-  editor.press("M")
-  expect editor.shows("Mark 4 conflicts of row 1 as meant")
-  editor.press("{first_reason}\r{down.repeat(5)}M")
-  expect editor.shows("Mark 4 conflicts of row 6 as meant")
-  editor.press("Default\r")
-  editor
-}
-
-pub fn reopened(text: Str) -> Editor { Editor(table_file.decode(text).table) }
 
 test "M marks a row's conflicts, in one step that's exported, undone and saved" {
   var editor = signed_off()
@@ -192,7 +154,7 @@ test "a row that grows opens its marked conflicts, with examples from the new pa
 
 test "a merge is offered whatever is marked, and is meant only if both parts were" {
   rows = ["0..10 | refund", "11..30 | refund", "* | no refund"]
-  var editor = Editor(table_of([number_heading("Days", 0, ">= 0")], rows))
+  var editor = Editor(table_of([number_column("Days", 0, ">= 0")], rows))
   editor.press("\tmEarly\r")
   editor.select(1, 2)
   editor.press("\r")
@@ -208,7 +170,7 @@ test "a merge is offered whatever is marked, and is meant only if both parts wer
 
 test "a merged row's mark takes in the values that a new decimal place puts between its parts" {
   rows = ["0..10 | refund", "11..30 | refund", "* | no refund"]
-  var editor = Editor(table_of([number_heading("Days", 0, ">= 0")], rows))
+  var editor = Editor(table_of([number_column("Days", 0, ">= 0")], rows))
   editor.press("{down}{down}M\r\t")
   editor.select(1, 2)
   editor.press("\r\te{down}{clear}1\r")

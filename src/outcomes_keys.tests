@@ -1,8 +1,8 @@
-// Renames the outcomes of a refund policy from the keyboard, once its conflicts are marked.
-import ./editor { Editor, clear, down, escape }
-import ./helpers { refunds }
-import ./marking { reopened, signed_off, table_of }
-import ./samples { choice_heading }
+// Renames outcomes from the keyboard. The tests that call outcomes.stet directly are in
+// outcomes.tests.
+import ./editor { Editor, clear, down, escape, reopened }
+import ./helpers { choice_column, refunds, table_of }
+import ./policy { signed_off }
 import ./table_file
 
 const receipt_reason = "No receipt, no refund"
@@ -94,7 +94,7 @@ test "a rename that's canceled, unchanged or blank leaves nothing to undo" {
 
 test "R renames a hidden row too, but no choice, and no outcome in another case" {
   lines = ["refund | refund", "swap | Refund", "refund | refund"]
-  var editor = Editor(table_of([choice_heading("Wants", ["refund", "swap"])], lines))
+  var editor = Editor(table_of([choice_column("Wants", ["refund", "swap"])], lines))
   editor.rename(1, "pay")
   expect editor.outcomes() == "pay | Refund | pay"
   expect editor.app.table().columns[0].kind == :choice(["refund", "swap"])
