@@ -1,41 +1,17 @@
-// These tests run the real main on a simulated machine, where programs share a disk that can fail.
+// When the table reaches its file, and what happens if the disk fails or another program writes.
 import random
-import extra/tui
 import server/scenarios {
-  HostProcess, becomes_true, power_loss, read_file, set_disk_fault, start_command, wait, write_file,
+  HostProcess, becomes_true, power_loss, read_file, set_disk_fault, wait, write_file,
 }
 import ./editor { Editor, clear, down, up }
 import ./helpers { marked, refunds }
+import ./machine { open_editor, open_three_rows, press, saved, screen, three_rows }
 import ./main
-import ./report
-import ./review { Review }
 import ./table_file
-
-const three_rows = ["1 | * | * | a", "2 | * | * | b", "3 | * | * | c"]
-
-fn saved(rows: [Str]) -> Text { table_file.encode(refunds(rows)) }
-
-fn screen(editor: HostProcess) -> Text {
-  var pane = tui.Pane.new(80, 24, 0)
-  _ = pane.push(editor.terminal_output().bytes)
-  pane.frame(0).text()
-}
-
-fn press(editor: HostProcess, keys: Str, expected: Str) {
-  editor.type_text(keys)
-  expect becomes_true(5s, () => screen(editor).contains(expected))
-}
-
-fn open_editor(arguments: Str = "rules.json") -> HostProcess {
-  editor = start_command(arguments, has_terminal: true)
-  press(editor, "", "Findings")
-  editor
-}
 
 test "an edit that's on the screen survives a power cut" with scenarios {
   scenarios.run(main.main, autostart: false, () => {
-    write_file("rules.json", saved(three_rows))
-    press(open_editor(), "d", "Deleted row 1")
+    press(open_three_rows(), "d", "Deleted row 1")
     power_loss()
     expect read_file("rules.json") == saved(three_rows[1..])
   })
@@ -76,8 +52,7 @@ const every_change: [(Str, Str)] = [
 // A twin with no disk gets the same keys, and says which table is on the screen.
 test "the file holds the table on the screen after each change, undo and redo" with scenarios {
   scenarios.run(main.main, autostart: false, () => {
-    write_file("rules.json", saved(three_rows))
-    editor = open_editor()
+    editor = open_three_rows()
     var twin = Editor(refunds(three_rows))
     for (change, notice) in every_change {
       for (keys, prefix) in [(change, ""), ("u", "Undone: "), ("r", "Redone: ")] {
@@ -93,8 +68,7 @@ test "the file holds the table on the screen after each change, undo and redo" w
 
 test "of two editors on one file, the second overwrites only when asked to" with scenarios {
   scenarios.run(main.main, autostart: false, () => {
-    write_file("rules.json", saved(three_rows))
-    (first, second) = (open_editor(), open_editor())
+    (first, second) = (open_three_rows(), open_editor())
     press(first, "d", "Deleted row 1")
     press(second, "dd", "another program changed the file")
     expect read_file("rules.json") == saved(three_rows[1..])
@@ -107,8 +81,7 @@ test "of two editors on one file, the second overwrites only when asked to" with
 
 test "if a sync fails I'm told, and a power cut leaves a whole table" with scenarios {
   scenarios.run(main.main, autostart: false, () => {
-    write_file("rules.json", saved(three_rows))
-    editor = open_editor()
+    editor = open_three_rows()
     set_disk_fault(:error_after(each(0, 1)))  // the file's sync, or its folder's
     press(editor, "d", "Not saved")
     power_loss()
@@ -118,8 +91,7 @@ test "if a sync fails I'm told, and a power cut leaves a whole table" with scena
 
 test "S saves after a failed sync, and blames no other program" with scenarios {
   scenarios.run(main.main, autostart: false, () => {
-    write_file("rules.json", saved(three_rows))
-    editor = open_editor()
+    editor = open_three_rows()
     set_disk_fault(:error_after(each(0, 1)))
     press(editor, "d", "Press S to try again")
     set_disk_fault(:ok)
@@ -135,8 +107,7 @@ const theirs = "another program's work"
 
 // Returns an editor whose save has failed, of a file that another program has changed since.
 fn failed_and_overtaken() -> HostProcess {
-  write_file("rules.json", saved(three_rows))
-  editor = open_editor()
+  editor = open_three_rows()
   set_disk_fault(:full)
   press(editor, "d", "Press S to try again")
   set_disk_fault(:ok)
@@ -160,8 +131,7 @@ test "keys that come with the warning of another's change don't overwrite it" wi
 }
 
 fn overtaken() -> HostProcess {
-  write_file("rules.json", saved(three_rows))
-  editor = open_editor()
+  editor = open_three_rows()
   write_file("rules.json", theirs)
   editor
 }
@@ -205,8 +175,7 @@ test "leaving overwrites nobody's change, and prints the table" with scenarios {
 
 test "leaving saves the table if the disk works again" with scenarios {
   scenarios.run(main.main, autostart: false, () => {
-    write_file("rules.json", saved(three_rows))
-    editor = open_editor()
+    editor = open_three_rows()
     set_disk_fault(:full)
     press(editor, "d", "Not saved")
     set_disk_fault(:ok)
@@ -250,8 +219,7 @@ test "whatever happens, my work is saved or I'm told, and theirs goes only if I 
   turns: Turns,
 ) with scenarios {
   scenarios.run(main.main, autostart: false, () => {
-    write_file("rules.json", saved(three_rows))
-    editor = open_editor()
+    editor = open_three_rows()
     var twin = Editor(refunds(three_rows))
     var their_text: Text? = none  // what another program wrote, until I choose to overwrite it
     for at, turn in turns {
@@ -333,8 +301,7 @@ test "however I time my keys, O counts only once I've had a second to read the w
 
 test "if two editors save at once, one wins and the other is told" with scenarios {
   scenarios.run(main.main, autostart: false, () => {
-    write_file("rules.json", saved(three_rows))
-    (first, second) = (open_editor(), open_editor())
+    (first, second) = (open_three_rows(), open_editor())
     first.type_text("d")
     second.type_text("J")
     wait(5s)
@@ -342,41 +309,5 @@ test "if two editors save at once, one wins and the other is told" with scenario
     expect screen(first).contains("Not saved") != has_first_won
     swapped = [three_rows[1], three_rows[0], three_rows[2]]
     expect read_file("rules.json") == saved(if has_first_won { three_rows[1..] } else { swapped })
-  })
-}
-
-test "x exports the table as it is now, over any earlier export" with scenarios {
-  scenarios.run(main.main, autostart: false, () => {
-    write_file("rules.json", saved(three_rows))
-    editor = open_editor()
-    press(editor, "x", "Exported to ./rules.json.md")
-    press(editor, "d", "Deleted")
-    press(editor, "dx", "Exported")
-    expect read_file("rules.json.md")
-      == report.markdown(Review(refunds(three_rows[2..])), "rules.json")
-  })
-}
-
-test "an export replaces neither the table nor another document" with scenarios {
-  scenarios.run(main.main, autostart: false, () => {
-    write_file("rules.json", saved(three_rows))
-    write_file("notes.md", "my notes")
-    press(open_editor("rules.json --export {each("rules.json", "notes.md")}"), "x", "Not exported")
-    expect read_file("rules.json") == saved(three_rows) and read_file("notes.md") == "my notes"
-  })
-}
-
-test "an export replaces an empty file, but not one that only quotes an export" with scenarios {
-  scenarios.run(main.main, autostart: false, () => {
-    write_file("rules.json", saved(three_rows))
-    notes = "my notes\n{report.marker}\n"
-    write_file("rules.json.md", notes)
-    editor = open_editor()
-    press(editor, "x", "Not exported")
-    expect read_file("rules.json.md") == notes
-
-    write_file("rules.json.md", "")
-    press(editor, "x", "Exported to")
-    expect read_file("rules.json.md") == report.markdown(Review(refunds(three_rows)), "rules.json")
   })
 }
