@@ -1,6 +1,6 @@
 import random
 import ./editor { Editor, clear, down, right }
-import ./helpers { marked, refunds, row_of }
+import ./helpers { choice_column, marked, refunds, row_of, table_of }
 import ./rules { outcome }
 import ./samples { Heading, Sample, draw_heading, exact, steps_text }
 import ./table_file
@@ -60,6 +60,13 @@ test "rows keep their choices when the list changes" {
   expect reasons_after("broken, late, unwanted") == "broken, late"
   expect reasons_after("late, unwanted") == "change row 1 first: it uses damaged"
   expect reasons_after("late, unwanted, lost") == "change row 1 first: it uses damaged"
+}
+
+test "a name that's still in the list keeps its rows, though a new one has its place" {
+  var editor = Editor(table_of([choice_column("Tier", ["Gold", "Silver"])], ["Gold | top"]))
+  editor.press("e{down}{clear}Platinum, Gold\r")
+  expect editor.app.notice == "Changed the column Tier." and first_row(editor) == "Gold | top"
+  expect editor.shows("0 hidden rows, 1 gap") and editor.shows("No row covers Tier: Platinum.")
 }
 
 fn editor_at(sample: Sample, column: Size) -> Editor {

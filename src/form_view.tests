@@ -30,6 +30,15 @@ test "a copy of a row starts with its cells" {
   expect editor.app.table() == refunds([one_row[0], "<= 30 | * | late | deny"])
 }
 
+test "the hint for an outcome lists the first eight that are in use" {
+  (count, hint) =
+    each((9, "In use: i, h, g, f, e, d, c, b, …"), (8, "In use: i, h, g, f, e, d, c, b"))
+  lines = "ihgfedcba".char_list().map(outcome => "* | * | * | {outcome}")
+  var editor = Editor(refunds(lines[..count].map(line => line[..])))
+  editor.press("a\r\r\r")
+  expect editor.shows(hint) and editor.app.form?.fields[3].hint == hint
+}
+
 test "a mistake keeps the form open at its field, and the table as it was" {
   var editor = Editor(refunds(one_row))
   editor.press("a\r< 1.005\r\rdeny\r")
@@ -123,6 +132,12 @@ test "a case is answered as it's typed, on either side of an end" {
   expect editor.shows("No row matches it, so it has no outcome.")
   editor.press(".5")
   expect editor.shows("Days: 61.5 isn't a whole number")
+}
+
+test "a trial refuses a list of choices, which it quotes with their first letters spelled out" {
+  var editor = Editor(refunds(one_row))
+  editor.press("t\r\rd, UN, x")
+  expect editor.shows(`Reason: "damaged,unwanted, x" isn't one of: damaged, late, unwanted`)
 }
 
 test "a long list of choices hides neither a trial's answer nor a refusal" {

@@ -45,6 +45,15 @@ test "a file that isn't a table is refused, and left alone" {
   expect Log.lines.any(line => line.contains("doesn't hold a valid table"))
 }
 
+test "a file's choices aren't completed" {
+  text = `{"columns":[{"kind":"choice","name":"Reason","choices":"late, unwanted"}],`
+    + `"rows":[{"cells":["un"],"outcome":"refund"}]}`
+  Fs.files["rules.json"] = copy text.bytes
+  Stdin.after(1s, "q")
+  expect main() == 1 and Fs.files["rules.json"] == text
+  expect Log.lines.any(line => line.contains(`row 1: Reason: "un" isn't one of: late, unwanted`))
+}
+
 test "a file that can't be read isn't taken for a new table" {
   Fs.files["rules.json"] = table_file.encode(refunds([])).into_bytes()
   Fs.denied = ["rules.json"]

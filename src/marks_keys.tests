@@ -179,6 +179,23 @@ test "a merged row's mark takes in the values that a new decimal place puts betw
   expect editor.shows("Row 1 matches it first")
 }
 
+test "a merged row's mark takes in values that its column allows only later" {
+  rows = ["0..10 | refund", "11..30 | refund", "* | no refund"]
+  var editor = Editor(table_of([number_column("Days", 0, "0..30")], rows))
+  widen_days = "e{down}{down}{clear}0..365\r"
+  editor.press("{down}{down}M\r")
+  editor.set_cell(2, 1, "11..365")
+  editor.press(widen_days)
+  expect editor.shows("1 conflict, 1 hidden row, 0 gaps, 1 meant")
+  expect editor.shows("Example: Days = 31.")
+
+  editor.press("u\t")
+  editor.select(1, 2)
+  editor.press("\r\t{widen_days}")
+  expect editor.shows("Changed the column Days.")
+  expect editor.shows("0 conflicts, 1 hidden row, 0 gaps, 1 meant")
+}
+
 test "m acts only in the findings, and M only in the rules" {
   var editor = Editor(policy())
   editor.press("m\tM")

@@ -1,6 +1,10 @@
 import ./conflicts { Standing, find_conflicts }
-import ./helpers { Colors, Condition, Model, Rule, Verdict, all_cases, marked, refunds, row_of }
+import ./helpers {
+  Colors, Condition, Model, Rule, Verdict, all_cases, marked, number_column, refunds, row_of,
+  table_of,
+}
 import ./reach { find_reach }
+import ./wording
 
 fn offers(table: Table) -> List<Merge> { find_merges(table, find_reach(table)) }
 
@@ -41,6 +45,13 @@ test "a merge may pass a row in between only if it takes no case from it" {
   // The first row has already taken all that the last two share.
   expect merged(["9 | * | late | c", "< 9 | * | * | a", "9 | * | late | b", ">= 9 | * | * | a"])
     is not none
+}
+
+test "a row that can't pass another can still be merged with one below that" {
+  lines = ["0..10 | a", "15 | b", "21..30 | a", "11..20 | a"]
+  table = table_of([number_column("Days", 0, "*")], lines)
+  expect offers(table).map(merge => wording.headline(table, :merge(merge)))
+    == ["Rows 3 and 4 can be one row."]
 }
 
 fn standings_after_merge(table: Table) -> List<Standing> {

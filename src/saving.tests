@@ -3,7 +3,7 @@ import random
 import server/scenarios {
   HostProcess, becomes_true, power_loss, read_file, set_disk_fault, wait, write_file,
 }
-import ./editor { Editor, clear, down, up }
+import ./editor { Editor, clear, down, escape, up }
 import ./helpers { marked, refunds }
 import ./machine { open_editor, open_three_rows, press, saved, screen, three_rows }
 import ./main
@@ -145,6 +145,24 @@ test "S starts the wait for O again" with scenarios {
     }
 
     expect read_file("rules.json") == theirs
+    editor.type_text("O")
+    expect becomes_true(5s, () => read_file("rules.json") == saved(three_rows[1..]))
+  })
+}
+
+test "time in the help or in a trial doesn't count toward the wait for O" with scenarios {
+  scenarios.run(main.main, autostart: false, () => {
+    editor = overtaken()
+    press(editor, "d", "another program changed the file")
+    (key, title) = each(("?", "Help"), ("t", "Try a case"))
+    press(editor, key, title)
+    wait(2s)
+    editor.type_text(escape)
+    expect becomes_true(5s, () => not screen(editor).contains(title))
+    editor.type_text("O")
+    wait(2s)
+    expect read_file("rules.json") == theirs
+
     editor.type_text("O")
     expect becomes_true(5s, () => read_file("rules.json") == saved(three_rows[1..]))
   })
