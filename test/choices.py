@@ -1,25 +1,20 @@
 #!/usr/bin/env python3
-"""Edits tables with long lists of choices, which mustn't keep the user waiting."""
-import json
+"""Opens tables with long lists of choices and deletes a row, each within 10 seconds.
 
+No two of their rows overlap. README.md's limits give the tables and edits that are much slower.
+"""
 from driver import editor
+from tables import choice_column, number_column, write_table
 
 
 def check(count, rows, cell):
     """`cell` picks a row's choices from the list, given the row's position."""
     choices = [f"product {at}" for at in range(count)]
-    table = {
-        "columns": [
-            {"kind": "choice", "name": "Product", "choices": ", ".join(choices)},
-            {"kind": "number", "name": "Days"},
-        ],
-        "rows": [
-            {"cells": [", ".join(cell(choices, at)), f"{at}"], "outcome": f"outcome {at % 2}"}
-            for at in range(rows)
-        ],
-    }
-    with open("choices.json", "w") as file:
-        json.dump(table, file)
+    write_table(
+        "choices.json",
+        [choice_column("Product", choices), number_column("Days")],
+        [(", ".join(cell(choices, at)), f"{at}", f"outcome {at % 2}") for at in range(rows)],
+    )
     with editor("choices.json", seconds=10) as press:
         press("", "0 conflicts, 0 hidden rows")
         press("d", "Deleted")

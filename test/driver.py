@@ -3,10 +3,12 @@ import contextlib
 import fcntl
 import os
 import pty
+import resource
 import select
 import struct
 import subprocess
 import termios
+import types
 
 
 @contextlib.contextmanager
@@ -44,3 +46,17 @@ def editor(*arguments, seconds=60):
         yield press
         press("q", "\x1b[?1049l")  # It leaves the full screen.
         assert program.wait(seconds) == 0
+
+
+@contextlib.contextmanager
+def timed():
+    """Afterward, `user` and `total` are the seconds used by the programs that ended in the block.
+
+    They count the processor's time and not the clock's, so that a busy machine changes little.
+    """
+    cost = types.SimpleNamespace()
+    before = resource.getrusage(resource.RUSAGE_CHILDREN)
+    yield cost
+    after = resource.getrusage(resource.RUSAGE_CHILDREN)
+    cost.user = after.ru_utime - before.ru_utime
+    cost.total = cost.user + after.ru_stime - before.ru_stime

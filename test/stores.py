@@ -2,25 +2,21 @@
 import json
 from pathlib import Path
 
+from tables import choice_column, number_column, read_table, write_table
+
 
 def write_stores(name):
-    table = {
-        "columns": [
-            {"kind": "number", "name": "Days"},
-            {"kind": "choice", "name": "Store", "choices": ", ".join(f"s{at}" for at in range(6000))},
-        ],
-        "rows": [{"cells": [f">= {at}", "*"], "outcome": f"o{at % 3}"} for at in range(1000)],
-    }
-    Path(name).write_text(json.dumps(table))
+    columns = [number_column("Days"), choice_column("Store", [f"s{at}" for at in range(6000)])]
+    write_table(name, columns, [(f">= {at}", "*", f"o{at % 3}") for at in range(1000)])
 
 
 def change_from_outside(name):
-    table = json.loads(Path(name).read_text())
+    table = read_table(name)
     table["rows"][5]["outcome"] = "theirs"
     Path(name).write_text(json.dumps(table))
 
 
 def contents(name):
     """Returns the count of rows in the file, and whether it has the change from outside."""
-    rows = json.loads(Path(name).read_text())["rows"]
+    rows = read_table(name)["rows"]
     return len(rows), any(row["outcome"] == "theirs" for row in rows)
