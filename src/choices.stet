@@ -2,11 +2,11 @@
 // mustn't take a search. A Set's hashing would take most of their time.
 
 pub type Choices { pub readonly listed: List<Int>, is_listed: List<Bool> } where listed.size > 0
-  claim are_marked(@listed, @is_listed)
+  claim are_flagged(@listed, @is_listed)
 
-spec fn are_marked(listed: [Int], marks: [Bool]) -> Bool {
+spec fn are_flagged(listed: [Int], flags: [Bool]) -> Bool {
   every choice: Int {
-    listed.has(choice) == (0 <= choice < marks.size and marks[choice])
+    listed.has(choice) == (0 <= choice < flags.size and flags[choice])
   }
 }
 
@@ -17,7 +17,7 @@ pub fn Choices.new(take listed: List<Int>) -> Choices {
   last = listed.max() else panic("there's a choice")
   var is_listed = List.filled(last + 1, false)
   for done, choice in listed {
-    invariant are_marked(listed[..done], is_listed)
+    invariant are_flagged(listed[..done], is_listed)
 
     is_listed[choice] = true
   }

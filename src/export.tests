@@ -28,7 +28,7 @@ test "an export replaces neither the table nor another document" with scenarios 
 
 test "an export replaces an empty file, but not one that only quotes an export" with scenarios {
   scenarios.run(main.main, autostart: false, () => {
-    notes = "my notes\n{report.marker}\n"
+    notes = "my notes\n{report.banner}\n"
     write_file("rules.json.md", notes)
     editor = open_three_rows()
     press(editor, "x", "Not exported")

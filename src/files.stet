@@ -148,7 +148,7 @@ pub fn Store.warning(self) -> Text {
 // Replaces only an earlier export, so a mistaken name can't destroy the table or another document.
 pub fn export(path: Path, document: Str) {
   io.update(path, contents => {
-    if contents is some(bytes) and not (bytes.is_empty() or bytes.starts_with(report.marker)) {
+    if contents is some(bytes) and not (bytes.is_empty() or bytes.starts_with(report.banner)) {
       fail Failure { message: "{path.display()} is already there, and isn't an export" }
     }
 

@@ -43,7 +43,7 @@ fn Form.read<T>(self, field: Size, reader: fn(Str) -> T fails Problem) -> T {
 fn spell_out(names: [Text], typed: Str) -> Text {
   if typed.bytes.any(byte => byte.is_digit()) { return typed }
   start = unicode.name_key(typed)
-  if start.is_empty() or start == notation.anything_mark { return typed }
+  if start.is_empty() or start == notation.anything_text { return typed }
   candidates = names.filter(name => unicode.name_key(name).starts_with(start))
   if candidates.size == 1 { candidates[0] } else { typed }
 }

@@ -7,8 +7,9 @@ import ./sheet { Status }
 
 const max_cell_width = 30
 
-// Each cell begins with room for the cursor's mark, which shows even where there are no colors.
-const mark_width = 1
+// Each cell begins with room for the cursor's arrow, and each row's number with room for the dot of
+// a highlighted row. Those show even where there are no colors.
+const pointer_width = 1
 const status_width = 8
 
 // What the list takes for itself: a space between columns, and a scroll bar.
@@ -45,18 +46,18 @@ fn draw_cell(app: App, row: Size, column: Size) {
 }
 
 fn draw_number(app: App, row: Size) {
-  is_marked =
+  is_highlighted =
     ui.has_focus("findings") and app.selected_finding() is some(finding) and finding.rows().has(row)
-  style = if is_marked { Style { color: :yellow, bold: true } } else { Style { dim: true } }
-  ui.label("{if is_marked { "●" } else { "" }}{row + 1}", style: style, align: :right)
+  style = if is_highlighted { Style { color: :yellow, bold: true } } else { Style { dim: true } }
+  ui.label("{if is_highlighted { "●" } else { "" }}{row + 1}", style: style, align: :right)
 }
 
 fn draw_rows(edit app: App, room: Size) {
   count = app.table().rows.size
-  number_width = "{count}".size + mark_width
+  number_width = "{count}".size + pointer_width
   cell_room = room - number_width - column_gap - status_width - scroll_bar_width
-  widest = max(min(max_cell_width, cell_room - mark_width - column_gap), 1)
-  widths = app.sheet.widths.map(width => Size(min(width, widest) + mark_width))
+  widest = max(min(max_cell_width, cell_room - pointer_width - column_gap), 1)
+  widths = app.sheet.widths.map(width => Size(min(width, widest) + pointer_width))
   (first, end) = visible_columns(widths, app.cursor.column, cell_room)
 
   titles = List.filled_by(widths.size, at => {

@@ -5,7 +5,7 @@ import ./meaning { is_in_written, is_read_as, is_same_number, number_in, passes 
 import ./rules { Cell, Column, End, Number, Places, Range }
 import ./values
 
-pub const anything_mark = "*"
+pub const anything_text = "*"
 
 // Why some text was refused, in words for the user.
 pub data Problem { message: Text }
@@ -126,7 +126,7 @@ fn read_comparison(written: Str, places: Places, edit range: Range) {
   }
 }
 
-// Reads "5", "10..20", "< 5" or "> 10 and <= 20". The mark for anything has no ends.
+// Reads "5", "10..20", "< 5" or "> 10 and <= 20". The range for "*" has no ends.
 pub fn read_range(written: Str, places: Places) -> Range {
   // The range has just the values that pass the comparisons as they were typed.
   claim every value: Int {
@@ -163,7 +163,7 @@ fn end_text(sign: Str, end: End, places: Places) -> Text {
 
 pub fn range_text(range: Range, places: Places) -> Text {
   match (range.low, range.high) {
-    (none, none) => anything_mark
+    (none, none) => anything_text
     (some(low), none) => end_text(">", low, places)
     (none, some(high)) => end_text("<", high, places)
     (some(low), some(high)) if not (low.is_included and high.is_included) => {
@@ -174,7 +174,7 @@ pub fn range_text(range: Range, places: Places) -> Text {
   }
 }
 
-fn is_anything(text: Str) -> Bool { text.is_empty() or text == anything_mark }
+fn is_anything(text: Str) -> Bool { text.is_empty() or text == anything_text }
 
 fn read_choice(written: Str, names: [Text]) -> Size {
   text = read_name(written, "a choice")
@@ -221,7 +221,7 @@ pub fn read_cell(column: Column, written: Str) -> Cell {
 
 pub fn cell_text(column: Column, cell: Cell) -> Text {
   match (cell, column.kind) {
-    (:anything, _) => anything_mark
+    (:anything, _) => anything_text
     (:range(range), :number(places, _)) => range_text(range, places)
     (:one_of(chosen), :choice(names)) => chosen.map(at => names[at]).join(", ")
     else => panic("a cell is of its column's kind")
@@ -295,8 +295,8 @@ pub fn read_choice_names(text: Str) -> List<Text> {
     invariant are_distinct(names) and every name in names { keys.has(unicode.name_key(name)) }
 
     name = read_name(part, "a choice")
-    if name == anything_mark {
-      fail problem("{anything_mark} means anything, so it's not a choice")
+    if name == anything_text {
+      fail problem("{anything_text} means anything, so it's not a choice")
     }
 
     if not keys.add(unicode.name_key(name)) { fail problem("\"{name}\" is listed twice") }

@@ -7,14 +7,14 @@ import ./sheet { outcome_title }
 import ./wording
 
 // The first line of every export, by which the next one knows that it may replace the file.
-pub const marker = "<!-- Exported by ruletable. The next export replaces this file. -->"
+pub const banner = "<!-- Exported by ruletable. The next export replaces this file. -->"
 
 const special = ascii_set("\\`*_[]|~&$#")
 
 // Keeps the user's words from being read as markup. A lone * and the < of a range can't begin any,
 // and are left alone so that the cells are easy to read as plain text too.
 fn escape(text: Str) -> Text {
-  if text == notation.anything_mark { return text }
+  if text == notation.anything_text { return text }
   var escaped = List<u8>()
   for at, byte in text.bytes {
     starts_tag = byte == '<'
@@ -95,5 +95,5 @@ fn findings_section(checked: Review) -> Text {
 
 pub fn markdown(checked: Review, title: Str) -> Text {
   sections = [rules_section(checked.table), examples_section(checked), findings_section(checked)]
-  "{marker}\n# {escape(title)}\n\n{sections.join("\n")}"
+  "{banner}\n# {escape(title)}\n\n{sections.join("\n")}"
 }

@@ -4,7 +4,7 @@ import ./samples { Sample }
 test "an export has the rules, an example of each, and the findings" {
   table = refunds(["<= 30 | * | * | refund", "> 20 | > 9.99 | * | deny", "5 | * | late | refund"])
   expect markdown(Review(table), "refunds.json") == """
-    {marker}
+    {banner}
     # refunds.json
 
     ## Rules

@@ -19,7 +19,7 @@ fn finding_color(finding: Finding) -> Color {
 }
 
 // Only the selected finding takes more than a line, if it needs to. The list would cut one that's
-// taller than `rows` without a mark, and a gap would seem to have fewer conditions.
+// taller than `rows` without a "…", and a gap would seem to have fewer conditions.
 fn draw_finding(app: App, at: Size, rows: Size) {
   finding = app.sheet.findings[at]
   style = Style { color: finding_color(finding), bold: true }

@@ -19,7 +19,7 @@ test "the screen shows the rows, their faults and the first example" {
   expect editor.shows("Example: Days = 30, Amount = 0.00, Reason = damaged.")
 }
 
-test "choosing a finding shows its example, and marks its rows" {
+test "choosing a finding shows its example, and highlights its rows" {
   var editor = Editor(flawed())
   editor.press("\t{down}")
   expect editor.shows("Example: Days = 5, Amount = 0.00, Reason = late.") and editor.shows("●3")
@@ -44,7 +44,7 @@ fn grid_line(editor: Editor, line: Size) -> List<Text> {
   text.split_text("  ").map(cell => copy cell.trim()).filter(cell => not cell.is_empty())
 }
 
-test "the grid shows each row as it was typed, with its mark" (seed: u64) {
+test "the grid shows each row as it was typed, with its status" (seed: u64) {
   sample = Sample(seed)
   editor = Editor(sample.table(), roomy)
   expect grid_line(editor, 0) == ["#"] + sample.headings.map(heading => heading.name) + ["Outcome"]
@@ -60,8 +60,8 @@ test "the grid shows each row as it was typed, with its mark" (seed: u64) {
       other.outcome != line.outcome and sample.share_a_case(other.cells, line.cells)
     })
 
-    mark = if is_hidden { " hidden" } else if is_in_conflict { " conflict" } else { "" }
-    expect shown[sample.headings.size + 1..].join(" ") == "{line.outcome}{mark}"
+    status = if is_hidden { " hidden" } else if is_in_conflict { " conflict" } else { "" }
+    expect shown[sample.headings.size + 1..].join(" ") == "{line.outcome}{status}"
   }
 }
 
@@ -102,7 +102,7 @@ test "deleting, copying, moving and editing act on the cursor's row alone" (seed
   expect editor.app.table() == changed.table()
 }
 
-test "each finding in turn is shown with its own example, and marks the rows it names" (seed: u64) {
+test "each finding in turn has its own example, and highlights the rows it names" (seed: u64) {
   table = Sample(seed).table()
   var editor = Editor(table, roomy)
   editor.press("\t")
@@ -126,7 +126,7 @@ test "a gap that's too long for its panel says so, and can be read in full" {
   expect editor.shows("<= 100.")
 }
 
-test "on any screen a finding is whole or marked as cut, and v shows all of it" (seed: u64) {
+test "on any screen a finding is whole or shown to be cut, and v shows all of it" (seed: u64) {
   var table = Sample(seed).with_long_names().table(), rng = random.new(seed)
 
   // With these, a finding can be longer than the whole screen.
