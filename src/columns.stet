@@ -1,6 +1,6 @@
 // Adds, removes and redefines a table's columns, and carries the rows' and the marks' cells along.
 import ./meaning { is_same_number }
-import ./notation { are_distinct, cell_text, is_same_name, problem }
+import ./notation { are_distinct, cell_text, find_name, is_same_name, problem }
 import ./rules { Cell, Column, End, Mark, Pair, Places, Range, Table, matches, outcome }
 
 spec fn is_same_but_for_cells(mark: Mark, was: Mark) -> Bool {
@@ -78,10 +78,9 @@ pub spec fn is_same_value(before: Column, was: Int, after: Column, now: Int) -> 
 // Finds a choice in a changed list. One that's gone was renamed if a new name has taken its place
 // in a list of the same length.
 fn new_position(choice: Size, before: [Text], after: [Text]) -> Size? {
-  // Searching is slow, and slower whatever the case. Most names are where and as they were.
+  // Most names are where and as they were, and need no search.
   if choice < after.size and after[choice] == before[choice] { return choice }
-  if after.find(before[choice]) is some(at) { return at }
-  if after.find_where(name => is_same_name(name, before[choice])) is some(at) { return at }
+  if find_name(after, before[choice]) is some(at) { return at }
   if before.size != after.size or before.any(name => is_same_name(name, after[choice])) {
     return none
   }

@@ -35,6 +35,12 @@ pub fn is_same_name(a: Str, b: Str) -> Bool {
   a == b or unicode.name_key(a) == unicode.name_key(b)
 }
 
+// Finds a name, whatever its case. Comparing that way is slow, and most names are spelled exactly,
+// so that's tried first.
+pub fn find_name(names: [Text], name: Str) -> Size? {
+  names.find_where(other => other == name) else names.find_where(other => is_same_name(other, name))
+}
+
 pub spec fn are_distinct(names: [Text]) -> Bool {
   every i in 0..names.size {
     every j in 0..names.size {
@@ -178,9 +184,7 @@ fn is_anything(text: Str) -> Bool { text.is_empty() or text == anything_text }
 
 fn read_choice(written: Str, names: [Text]) -> Size {
   text = read_name(written, "a choice")
-  names.find_where(name => name == text)
-    else names.find_where(name => is_same_name(name, text))
-    else fail problem("\"{text}\" isn't one of: {names.join(", ")}")
+  find_name(names, text) else fail problem("\"{text}\" isn't one of: {names.join(", ")}")
 }
 
 // One pass finds the names that are spelled exactly, so a long list needs no search for each.

@@ -116,12 +116,11 @@ fn read_row(saved: SavedRow, columns: [Column]) -> Row {
 }
 
 // Returns none if the columns have been changed by hand, so that a condition can't be kept.
-fn read_conditions(conditions: Map<Text, Text>, columns: [Column]) -> List<Cell>? {
+// `names` are those of the columns.
+fn read_conditions(conditions: Map<Text, Text>, columns: [Column], names: [Text]) -> List<Cell>? {
   var cells = List.filled(columns.size, Cell.anything)
   for name, text in conditions {
-    at = columns.find_where(column => column.name == name)
-      else columns.find_where(column => notation.is_same_name(column.name, name))
-      else return none
+    at = try notation.find_name(names, name)
     cells[at] = notation.read_cell(columns[at], text) catch _ { return none }
   }
 
@@ -129,12 +128,12 @@ fn read_conditions(conditions: Map<Text, Text>, columns: [Column]) -> List<Cell>
 }
 
 // Adds the mark, unless it has lost a row or a condition. `positions` has the row for each id.
-fn read_mark(saved: SavedMark, positions: Map<Int, Size>, edit table: Table) {
+fn read_mark(saved: SavedMark, positions: Map<Int, Size>, column_names: [Text], edit table: Table) {
   outcomes = (notation.read_outcome(saved.outcomes.0), notation.read_outcome(saved.outcomes.1))
   reason = notation.read_reason(saved.reason)
   first = positions.get(saved.row_ids.0) else return
   second = positions.get(saved.row_ids.1) else return
-  cells = read_conditions(saved.conditions, table.columns) else return
+  cells = read_conditions(saved.conditions, table.columns, column_names) else return
   if first == second { fail problem("it needs two different rows") }
   if table.marks.has((first, second)) or table.marks.has((second, first)) {
     fail problem("its rows already have a mark")
@@ -166,8 +165,9 @@ pub fn decode(bytes: [u8]) -> Contents fails Problem {
     if saved_row.id is some(id) and not positions.has(id) { positions[id] = at }
   }
 
+  column_names = table.columns.map(column => column.name)
   for at, saved_mark in saved.marks {
-    read_mark(saved_mark, positions, edit table) catch e {
+    read_mark(saved_mark, positions, column_names, edit table) catch e {
       fail problem("mark {at + 1}: {e.message}")
     }
   }
