@@ -1,6 +1,5 @@
 // The forms that the user fills in, and what their text means. Nothing reaches the table until a
 // whole form has been accepted.
-import unicode
 import ./meaning { is_limited_to, is_read_as }
 import ./notation { Problem }
 import ./rules { Cell, Column, Pair, Places, Range, Row, Table }
@@ -36,21 +35,6 @@ const range_examples = "Write 5, 5..9 (both ends included), < 5, >= 5, or > 5 an
 // Reads one field's text, and blames that field for any problem.
 fn Form.read<T>(self, field: Size, reader: fn(Str) -> T fails Problem) -> T {
   reader(@fields[field].text) catch e { fail Refusal { field, message: e.message } }
-}
-
-// Spells out a choice if just one starts with what was typed. The start of a number or a code is
-// another number or code, so anything with a digit is left as it is.
-fn spell_out(names: [Text], typed: Str) -> Text {
-  if typed.bytes.any(byte => byte.is_digit()) { return typed }
-  start = unicode.name_key(typed)
-  if start.is_empty() or start == notation.anything_text { return typed }
-  candidates = names.filter(name => unicode.name_key(name).starts_with(start))
-  if candidates.size == 1 { candidates[0] } else { typed }
-}
-
-fn spell_out_choices(column: Column, typed: Str) -> Text {
-  :choice(names) = column.kind else return typed
-  typed.split(',').map(part => spell_out(names, part)).join(",")
 }
 
 fn cell_field(column: Column, cell: Cell) -> Field {
@@ -104,7 +88,7 @@ pub fn Form.row(self, columns: [Column]) -> Row {
 
   var cells = List<Cell>()
   for at, column in columns {
-    cells.push(@read(at, text => notation.read_cell(column, spell_out_choices(column, text))))
+    cells.push(@read(at, text => notation.read_cell(column, text, :first_letters)))
   }
 
   Row { cells, outcome: @read(columns.size, text => notation.read_outcome(text)) }
@@ -229,7 +213,7 @@ pub fn Form.case(self, columns: [Column]) -> List<Int> {
   for at, column in columns {
     case.push(@read(at, text => {
       if text.is_blank() { return notation.read_value(column, @fields[at].placeholder) }
-      notation.read_value(column, spell_out_choices(column, text))
+      notation.read_value(column, text, :first_letters)
     }))
   }
 

@@ -182,14 +182,27 @@ pub fn range_text(range: Range, places: Places) -> Text {
 
 fn is_anything(text: Str) -> Bool { text.is_empty() or text == anything_text }
 
+// How much of a choice has to be written. A form takes its first letters, and a file doesn't.
+pub type Spelling = in_full | first_letters
+
+// Spells out a choice if just one starts with what was typed. The start of a number or a code is
+// another number or code, so anything with a digit is left as it is.
+fn spell_out(typed: Str, names: [Text], spelling: Spelling) -> Text {
+  if spelling == :in_full or typed.bytes.any(byte => byte.is_digit()) { return typed }
+  start = unicode.name_key(typed)
+  if is_anything(start) { return typed }
+  candidates = names.filter(name => unicode.name_key(name).starts_with(start))
+  if candidates.size == 1 { candidates[0] } else { typed }
+}
+
 fn read_choice(written: Str, names: [Text]) -> Size {
   text = read_name(written, "a choice")
   find_name(names, text) else fail problem("\"{text}\" isn't one of: {names.join(", ")}")
 }
 
 // One pass finds the names that are spelled exactly, so a long list needs no search for each.
-fn read_choices(text: Str, names: [Text]) -> List<Int> {
-  parts = text.split(',').map(part => copy unicode.trim(part))
+fn read_choices(text: Str, names: [Text], spelling: Spelling) -> List<Int> {
+  parts = text.split(',').map(part => spell_out(unicode.trim(part), names, spelling))
   var unread = Set.of(parts), chosen = Set<Int>()
   for at, name in names {
     if unread.swap_remove(name) { chosen.add(at) }
@@ -209,14 +222,14 @@ pub fn check_fits(column: Column, cell: Cell, text: Str) {
   }
 }
 
-pub fn read_cell(column: Column, written: Str) -> Cell {
+pub fn read_cell(column: Column, written: Str, spelling: Spelling = :in_full) -> Cell {
   claim if succeeds { is_read_as(column, written, result) }
 
   text = unicode.trim(written)
   if is_anything(text) { return :anything }
   cell: Cell = match column.kind {
     :number(places, _) => :range(read_range(written, places))
-    :choice(names) => :one_of(read_choices(text, names))
+    :choice(names) => :one_of(read_choices(text, names, spelling))
   }
 
   check_fits(column, cell, text)
@@ -237,13 +250,16 @@ pub fn cell_texts(columns: [Column], cells: [Cell]) -> List<Text> {
 }
 
 // Reads one value of a case.
-pub fn read_value(column: Column, text: Str) -> Int {
+pub fn read_value(column: Column, text: Str, spelling: Spelling = :in_full) -> Int {
   claim if succeeds { column.allows(result) }
   claim if succeeds and column.kind is :number(places, _) { number_in(text, places) == result }
 
   value: Int = match column.kind {
     :number(places, _) => read_number(text, places)
-    :choice(names) => read_choice(text, names)
+    :choice(names) => {
+      // A list isn't one value, and its refusal quotes each choice in full.
+      read_choice(text.split(',').map(part => spell_out(part, names, spelling)).join(","), names)
+    }
   }
 
   if not column.allows(value) { fail problem("the column takes {kind_text(column)}") }
