@@ -3,6 +3,7 @@ import ./columns
 import ./conflicts { Conflict }
 import ./forms { ColumnKind, Form, Refusal }
 import ./marks
+import ./merge_rows
 import ./merges { Merge }
 import ./outcomes
 import ./review { Finding }
@@ -317,7 +318,7 @@ pub fn App.accept_merge(edit self, merge: Merge) {
 
   cursor = Cursor { ..@cursor, row: merge.first }
   @change(
-    merges.apply(@table(), merge),
+    merge_rows.apply(@table(), merge),
     cursor,
     "Merged rows {merge.first + 1} and {merge.second + 1}",
   )

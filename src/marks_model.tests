@@ -4,7 +4,7 @@ import random { Rng }
 import ./editor { Editor, clear, down, up }
 import ./helpers { Colors, Condition, Model, Rule, all_cases }
 import ./marks
-import ./merges
+import ./merge_rows
 import ./outcomes
 import ./review { Review }
 import ./rules { Table }
@@ -242,7 +242,7 @@ test "after any merge, just the conflicts that were meant in every case are mean
     for merge in Review(table).merges {
       var merged = copy ledger
       merged.merge(merge.first, merge.second, drawn.size)
-      merged.check(Review(merges.apply(table, merge)))
+      merged.check(Review(merge_rows.apply(table, merge)))
     }
   }
 }

@@ -203,6 +203,10 @@ pub fn find_uncovered(region: Region, covers: [Region]) -> List<Int>? {
   (try parts.first()).example()
 }
 
+pub fn is_covered(region: Region, covers: [Region]) -> Bool {
+  find_uncovered(region, covers) is none
+}
+
 pub spec fn are_regions_of(regions: [Region], table: Table) -> Bool {
   regions.size == table.rows.size and every at in 0..regions.size {
     has_sides_of(regions[at], table.columns, table.rows[at].cells) and every case: List<Int> {
