@@ -2,6 +2,7 @@
 import ./reach { Reach }
 import ./regions { Region, are_regions_of, holds, is_covered, is_in_any, row_regions }
 import ./rules { Cell, End, Range, Row, Table, deciding_row, is_case, matches, outcome }
+import ./values { has_hole_between }
 
 // The first row gets these cells, and the second is removed.
 pub data Merge { first: Size, second: Size, cells: List<Cell> } where first < second
@@ -30,23 +31,10 @@ fn outer_end(a: End?, b: End?, is_low: Bool) -> End? {
   if (one.value < other.value) == is_low { one } else { other }
 }
 
-// Whether there's a number after the end of one range and before the start of the other.
-fn is_short_of(one: Range, other: Range) -> Bool {
-  high = one.high else return false
-  low = other.low else return false
-  after = if high.is_included { high.value + 1 } else { high.value }
-  if low.is_included { after < low.value } else { after <= low.value }
-}
-
-fn leave_hole(a: Cell, b: Cell) -> Bool {
-  (:range(one), :range(other)) = (a, b) else return false
-  is_short_of(one, other) or is_short_of(other, one)
-}
-
 // Returns the narrowest cell that accepts all that either of these does.
 fn spanning_cell(a: Cell, b: Cell) -> Cell {
   claim every value: Int {
-    leave_hole(a, b) or result.accepts(value) == (a.accepts(value) or b.accepts(value))
+    has_hole_between(a, b) or result.accepts(value) == (a.accepts(value) or b.accepts(value))
   }
 
   match (a, b) {
@@ -61,20 +49,23 @@ fn spanning_cell(a: Cell, b: Cell) -> Cell {
   }
 }
 
+// Whether these cells match exactly the cases of two rows.
+spec fn is_union(table: Table, regions: [Region], first: Int, second: Int, cells: [Cell]) -> Bool {
+  every case: List<Int> {
+    if is_case(table.columns, case) {
+      matches(cells, case) == (holds(regions[first], case) or holds(regions[second], case))
+    }
+  }
+}
+
 // Returns one row's cells for exactly the cases of two rows, if there are such cells.
 fn joined_cells(table: Table, regions: [Region], first: Size, second: Size) -> List<Cell>? {
   proved require are_regions_of(regions, table)
-  claim if result is some(cells) {
-    every case: List<Int> {
-      if is_case(table.columns, case) {
-        matches(cells, case) == (holds(regions[first], case) or holds(regions[second], case))
-      }
-    }
-  }
+  claim if result is some(cells) { is_union(table, regions, first, second, cells) }
 
   (a, b) = (table.rows[first].cells, table.rows[second].cells)
   for at, cell in a {
-    if leave_hole(cell, b[at]) { return none }
+    if has_hole_between(cell, b[at]) { return none }
   }
 
   if not regions[first].lines_up_with(regions[second]) { return none }
@@ -82,9 +73,9 @@ fn joined_cells(table: Table, regions: [Region], first: Size, second: Size) -> L
 }
 
 // A merge moves the second row's cases up, past the rows in between. This says that it takes no
-// case from any of `from..to` that has another outcome.
-spec fn can_pass(table: Table, regions: [Region], second: Int, from: Int, to: Int) -> Bool {
-  every between in from..to {
+// case from any of those that has another outcome.
+spec fn can_pass(table: Table, regions: [Region], first: Int, second: Int) -> Bool {
+  every between in first + 1..second {
     every case: List<Int> {
       if table.rows[between].outcome != table.rows[second].outcome
           and holds(regions[between], case)
@@ -95,15 +86,27 @@ spec fn can_pass(table: Table, regions: [Region], second: Int, from: Int, to: In
   }
 }
 
-// Returns the first row between these two that the second can't pass, or `second` if there's none.
-fn find_obstacle(
+// What's known of the rows that a merge's second row would have to pass.
+type WayUp = not_looked_at | clear | blocked_by(row: Size)
+
+// Whether a way that was found up to an earlier row is also the way up to `first`.
+fn WayUp.is_known_for(self, first: Size) -> Bool {
+  match self {
+    :not_looked_at => false
+    :clear => true
+    :blocked_by(row) => first < row
+  }
+}
+
+// Looks for the first row between these two that the second can't pass.
+fn find_way_up(
   table: Table,
   regions: [Region],
   reach: [Reach],
   first: Size,
   second: Size,
-) -> Size {
-  claim result <= second and can_pass(table, regions, second, first + 1, result)
+) -> WayUp {
+  claim if result is :clear { can_pass(table, regions, first, second) }
 
   for between in first + 1..second {
     if table.rows[between].outcome == table.rows[second].outcome { continue }
@@ -111,48 +114,13 @@ fn find_obstacle(
 
     // A case that the row is known to decide often saves a search.
     if reach[between] is :decides(case) and matches(table.rows[second].cells, case) {
-      return between
+      return :blocked_by(between)
     }
 
-    if not is_covered(shared, regions[..between]) { return between }
+    if not is_covered(shared, regions[..between]) { return :blocked_by(between) }
   }
 
-  second
-}
-
-// `obstacle` is what `find_obstacle` last gave for the second row. It holds until `first` gets
-// there, so no row in between is looked at twice.
-fn find_merge(
-  table: Table,
-  regions: [Region],
-  reach: [Reach],
-  first: Size,
-  second: Size,
-  edit obstacle: Size,
-) -> Merge? {
-  require first < second < table.rows.size
-  proved require are_regions_of(regions, table)
-  proved require obstacle <= second and can_pass(table, regions, second, first + 1, obstacle)
-  claim obstacle <= second and can_pass(table, regions, second, first + 1, obstacle)
-  claim if result is some(merge) { is_safe(table, merge) }
-
-  if table.rows[first].outcome != table.rows[second].outcome { return none }
-  cells = try joined_cells(table, regions, first, second)
-  if obstacle <= first {
-    obstacle = find_obstacle(table, regions, reach, first, second)
-  }
-
-  if obstacle < second { return none }
-  merge = Merge { first, second, cells }
-  prove every case: List<Int> {
-    if is_case(table.columns, case) {
-      outcome(rows_after(table.rows, merge), case) == outcome(table.rows, case)
-    }
-  } by {
-    keeps_outcome(table.rows, merge, case)
-  }
-
-  merge
+  :clear
 }
 
 proof fn keeps_outcome(rows: [Row], merge: Merge, case: [Int]) {
@@ -169,18 +137,47 @@ proof fn keeps_outcome(rows: [Row], merge: Merge, case: [Int]) {
   claim outcome(rows_after(rows, merge), case) == outcome(rows, case)
 }
 
+proof fn clear_merge_is_safe(table: Table, regions: [Region], merge: Merge) {
+  require are_regions_of(regions, table) and merge.second < table.rows.size
+  require table.rows[merge.first].outcome == table.rows[merge.second].outcome
+  require is_union(table, regions, merge.first, merge.second, merge.cells)
+  require can_pass(table, regions, merge.first, merge.second)
+  claim is_safe(table, merge)
+
+  prove every case: List<Int> {
+    if is_case(table.columns, case) {
+      outcome(rows_after(table.rows, merge), case) == outcome(table.rows, case)
+    }
+  } by {
+    keeps_outcome(table.rows, merge, case)
+  }
+}
+
 // Hidden rows are left out, since they're already reported and can simply be deleted.
 pub fn find_merges(table: Table, reach: [Reach]) -> List<Merge> {
   claim every merge in result { is_safe(table, merge) }
 
   regions = row_regions(table)
-  var merges = List<Merge>(), obstacles = List.filled(table.rows.size, Size(0))
+  var merges = List<Merge>()
+
+  // Each row's way up is kept as `first` moves down, so no row in between is looked at twice.
+  var ways = List.filled(table.rows.size, WayUp.not_looked_at)
   for first in 0..table.rows.size {
     if reach[first] is :hidden(_) { continue }
     for second in first + 1..table.rows.size {
+      invariant every row, way in ways { way is not :clear or can_pass(table, regions, first, row) }
+
       if reach[second] is :hidden(_) { continue }
-      found = find_merge(table, regions, reach, first, second, edit obstacles[second])
-      if found is some(merge) { merges.push(merge) }
+      if table.rows[first].outcome != table.rows[second].outcome { continue }
+      cells = joined_cells(table, regions, first, second) else continue
+      if not ways[second].is_known_for(first) {
+        ways[second] = find_way_up(table, regions, reach, first, second)
+      }
+
+      if ways[second] is not :clear { continue }
+      merge = Merge { first, second, cells }
+      proof clear_merge_is_safe(table, regions, merge)
+      merges.push(merge)
     }
   }
 

@@ -33,18 +33,22 @@ fn choices_of(take listed: List<Int>) -> Values? {
   if listed.is_empty() { none } else { :choices(Choices(listed)) }
 }
 
-pub fn in_range(range: Range) -> Values? {
-  first = match range.low {
-    some(end) => if end.is_included { end.value } else { end.value + 1 }
-    none => -max_number
-  }
+fn first_in(range: Range) -> Int {
+  end = range.low else return -max_number
+  if end.is_included { end.value } else { end.value + 1 }
+}
 
-  last = match range.high {
-    some(end) => if end.is_included { end.value } else { end.value - 1 }
-    none => max_number
-  }
+fn last_in(range: Range) -> Int {
+  end = range.high else return max_number
+  if end.is_included { end.value } else { end.value - 1 }
+}
 
-  span_of(first, last)
+pub fn in_range(range: Range) -> Values? { span_of(first_in(range), last_in(range)) }
+
+// Whether both cells are ranges, and some number comes after one and before the other.
+pub fn has_hole_between(a: Cell, b: Cell) -> Bool {
+  (:range(one), :range(other)) = (a, b) else return false
+  last_in(one) + 1 < first_in(other) or last_in(other) + 1 < first_in(one)
 }
 
 pub fn allowed_by(column: Column) -> Values? {
