@@ -15,6 +15,11 @@ import ./wording
 // `column` is one past the conditions when the cursor is on the outcome.
 pub data Cursor { row: Size = 0, column: Size = 0, finding: Size = 0 }
 
+pub type Dialog =
+  | form(Form)
+  | finding  // all of the selected one
+  | help
+
 // A table to go back or forward to, and a name for the change in between.
 type Version { table: Frozen<Table>, cursor: Cursor, change: Text }
 
@@ -27,9 +32,7 @@ pub type App {
   pub cursor: Cursor = Cursor {},
   pub notice: Text = "",   // what the last key did
   pub warning: Text = "",  // stays until the table is saved
-  pub form: Form? = none,
-  pub is_help_open: Bool = false,
-  pub is_finding_open: Bool = false,
+  pub dialog: Dialog? = none,
   unchecked: Unchecked? = none,
   past: List<Version> = [],
   future: List<Version> = [],
@@ -64,8 +67,6 @@ pub fn App.latest(self) -> read Table { latest_of(@sheet, @unchecked) }
 pub fn App.needs_check(self) -> Bool { @unchecked is not none }
 
 pub fn App.has_rows(self) -> Bool { not @table().rows.is_empty() }
-
-pub fn App.has_dialog(self) -> Bool { @form is not none or @is_help_open or @is_finding_open }
 
 pub fn App.selected_finding(self) -> read Finding? { @sheet.findings.get(@cursor.finding) }
 
@@ -166,38 +167,38 @@ fn App.next_row(self) -> Size { min(@cursor.row + 1, @table().rows.size) }
 
 pub fn App.start_new_row(edit self) {
   blank = Row { cells: List.filled(@table().columns.size, Cell.anything), outcome: "" }
-  @form = forms.add_row(@table(), @next_row(), blank)
+  @dialog = :form(forms.add_row(@table(), @next_row(), blank))
 }
 
 pub fn App.start_copy_of_row(edit self) {
   require @has_rows()
 
-  @form = forms.add_row(@table(), @next_row(), @table().rows[@cursor.row])
+  @dialog = :form(forms.add_row(@table(), @next_row(), @table().rows[@cursor.row]))
 }
 
 pub fn App.start_editing_row(edit self) {
   require @has_rows()
 
-  @form = forms.edit_row(@table(), @cursor.row, @cursor.column)
+  @dialog = :form(forms.edit_row(@table(), @cursor.row, @cursor.column))
 }
 
 pub fn App.start_renaming_outcome(edit self) {
   require @has_rows()
 
-  @form = forms.rename_outcome(@table(), @table().rows[@cursor.row].outcome)
+  @dialog = :form(forms.rename_outcome(@table(), @table().rows[@cursor.row].outcome))
 }
 
 pub fn App.is_on_condition(self) -> Bool { @cursor.column < @table().columns.size }
 
 // A new column goes after the cursor's, and always before the outcome.
 pub fn App.start_new_column(edit self, kind: ColumnKind) {
-  @form = forms.add_column(min(@cursor.column + 1, @table().columns.size), kind)
+  @dialog = :form(forms.add_column(min(@cursor.column + 1, @table().columns.size), kind))
 }
 
 pub fn App.start_editing_column(edit self) {
   require @is_on_condition()
 
-  @form = forms.edit_column(@table(), @cursor.column)
+  @dialog = :form(forms.edit_column(@table(), @cursor.column))
 }
 
 // The count of lost marks comes first, so that a column's long name can't push it off the screen.
@@ -223,7 +224,7 @@ pub fn App.toggle_mark(edit self, conflict: Conflict) {
     table.marks.swap_remove(conflict.pair())
     @change(table, @cursor, "Removed the mark of {whose}")
   } else {
-    @form = forms.mark([conflict.pair()], whose)
+    @dialog = :form(forms.mark([conflict.pair()], whose))
   }
 }
 
@@ -238,7 +239,7 @@ pub fn App.start_marking_row(edit self) {
   if open.is_empty() {
     @notice = "Row {row + 1} has no open conflicts."
   } else {
-    @form = forms.mark(open.map(conflict => conflict.pair()), "row {row + 1}")
+    @dialog = :form(forms.mark(open.map(conflict => conflict.pair()), "row {row + 1}"))
   }
 }
 
@@ -283,8 +284,8 @@ fn App.apply_form(edit self, form: Form) {
 
 // Closes the form if it's accepted, and otherwise leaves it open with the reason.
 pub fn App.submit_form(edit self) {
-  form = @form.take() else panic("a form is open")
-  @apply_form(form) catch refusal { @form = Form { ..form, refusal } }
+  some(:form(form)) = @dialog.take() else panic("a form is open")
+  @apply_form(form) catch refusal { @dialog = :form(Form { ..form, refusal }) }
 }
 
 // The table's cursor follows, so that the finding's last row scrolls into view.
@@ -301,7 +302,7 @@ pub fn App.go_to_finding(edit self) {
 
 // The row goes last, though any place would do, since a gap shares no case with another row.
 pub fn App.start_filling_gap(edit self, take cells: List<Cell>) {
-  @form = forms.fill_gap(@table(), cells)
+  @dialog = :form(forms.fill_gap(@table(), cells))
 }
 
 pub fn App.accept_merge(edit self, merge: Merge) {
@@ -328,5 +329,5 @@ pub fn App.accept_merge(edit self, merge: Merge) {
 pub fn App.start_trial(edit self, is_on_findings: Bool) {
   of_finding = if is_on_findings or not @has_rows() { @selected_finding()?.example() } else { none }
   start = of_finding else @sheet.review.reach[@cursor.row].example()
-  @form = forms.try_case(@table().columns, start)
+  @dialog = :form(forms.try_case(@table().columns, start))
 }

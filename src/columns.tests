@@ -49,7 +49,7 @@ test "a column can't be narrowed until a row matches nothing" {
 fn reasons_after(choices: Str) -> Text {
   var editor = with_one_row()
   editor.press("{right}{right}e{down}{clear}{choices}\r")
-  if editor.app.form?.refusal is some(refusal) { return refusal.message }
+  if editor.form()?.refusal is some(refusal) { return refusal.message }
   expect table_file.decode(table_file.encode(editor.app.table())).table == editor.app.table()
   editor.app.sheet.texts[0][2]
 }
@@ -132,7 +132,7 @@ test "a changed column keeps each case's outcome, or is refused for a cell" (see
 
     var changed = Sample { headings: sample.headings, lines: [] }
     changed.headings[at] = after
-    expect editor.app.form is none and editor.app.table().columns == changed.table().columns
+    expect editor.form() is none and editor.app.table().columns == changed.table().columns
     for (value, was) in values_after(before, after) {
       for row, line in sample.lines {
         expect editor.app.table().rows[row].cells[at].accepts(after.count_of(value))

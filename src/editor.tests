@@ -1,6 +1,7 @@
 // Drives the whole screen with keys, and no terminal.
 import extra/term_ui as ui
 import ./app { App }
+import ./forms { Form }
 import ./rules { Table }
 import ./table_file
 import ./view
@@ -34,6 +35,10 @@ pub fn Editor.press(edit self, keys: Str) {
   })
 
   @screen = frame.text()
+}
+
+pub fn Editor.form(self) -> Form? {
+  if @app.dialog is some(:form(form)) { form } else { none }
 }
 
 // Whether the screen has this text, whatever the spaces and borders between its words.

@@ -82,7 +82,7 @@ fn draw_guidance(form: Form, table: Table, field: Size, rows: Size) {
 
 pub fn show(edit app: App, screen_rows: Size) {
   sheet = app.sheet
-  edit form = app.form else return
+  some(:form(form)) = edit app.dialog else panic("a form is open")
 
   // The fields get at most half of the room, so that the reply stays on the screen.
   room = max(screen_rows - frame_rows, 2)
@@ -106,10 +106,12 @@ pub fn show(edit app: App, screen_rows: Size) {
   })
 
   if is_closed {
-    app.form = none
+    app.dialog = none
   } else if entered is some(field) {
     if not form.is_accepted_at(field) { return ui.focus(input_name(field + 1)) }
     app.submit_form()
-    if app.form?.refusal?.field is some(at) { ui.focus(input_name(at)) }
+    if app.dialog is some(:form(refused)) and refused.refusal?.field is some(at) {
+      ui.focus(input_name(at))
+    }
   }
 }

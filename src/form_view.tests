@@ -36,7 +36,7 @@ test "the hint for an outcome lists the first eight that are in use" {
   lines = "ihgfedcba".char_list().map(outcome => "* | * | * | {outcome}")
   var editor = Editor(refunds(lines[..count].map(line => line[..])))
   editor.press("a\r\r\r")
-  expect editor.shows(hint) and editor.app.form?.fields[3].hint == hint
+  expect editor.shows(hint) and editor.form()?.fields[3].hint == hint
 }
 
 test "a mistake keeps the form open at its field, and the table as it was" {
@@ -53,7 +53,7 @@ test "a mistake keeps the form open at its field, and the table as it was" {
 test "Esc drops what was typed, and letters in a form aren't commands" {
   var editor = Editor(refunds(one_row))
   editor.press("\r{down}{up}dqu{escape}")
-  expect editor.app.table() == refunds(one_row) and editor.app.form is none
+  expect editor.app.table() == refunds(one_row) and editor.form() is none
   expect not editor.session.has_quit()
 }
 
@@ -170,13 +170,13 @@ test "fields whose long names begin alike can be told apart" {
 test "a trial starts from the selected finding's example" {
   var editor = Editor(refunds(one_row))
   editor.press("\tt")
-  expect editor.app.form?.case(editor.app.table().columns) == [31, 0, 0]
+  expect editor.form()?.case(editor.app.table().columns) == [31, 0, 0]
 }
 
 test "a case can be tried before there are rows, and changes nothing" {
   var editor = Editor(refunds([]))
   editor.press("t5\r\r\r")
-  expect editor.app.form is none and editor.changes == 0
+  expect editor.form() is none and editor.changes == 0
 }
 
 test "typing a drawn table's rows gives the table that its file does" (seed: u64) {
@@ -190,7 +190,7 @@ test "a form that's accepted as it opened changes no row or column" (seed: u64) 
   sample = Sample(seed)
   var editor = Editor(sample.table())
   editor.press("\r\r{down}".repeat(sample.lines.size) + "e\r{right}".repeat(sample.headings.size))
-  expect editor.app.form is none and editor.changes == 0
+  expect editor.form() is none and editor.changes == 0
 }
 
 test "a case that's tried gets the first row that fits it, and names the others" (seed: u64) {
@@ -205,7 +205,7 @@ test "a case that's tried gets the first row that fits it, and names the others"
       none => expect editor.shows("No row matches it")
     }
 
-    typed = editor.app.form?.case(editor.app.table().columns) else panic("the form is open")
+    typed = editor.form()?.case(editor.app.table().columns) else panic("the form is open")
     expect typed == sample.counts_of(case)
     answer = wording.trial(editor.app.table(), typed).join(" ")
     for row, line in sample.lines {

@@ -1,6 +1,7 @@
 // The dialog that lists every key, and how cells are written.
 import extra/term_ui as ui
 import extra/tui { Style }
+import ./app { App }
 
 const keys: [(Str, Str)] = [
   ("arrows", "move between cells, or between findings"),
@@ -37,14 +38,13 @@ fn draw_entries(entries: [(Str, Str)]) {
   }
 }
 
-pub fn show(edit is_open: Bool) {
-  if not is_open { return }
+pub fn show(edit app: App) {
   ui.dialog("help", "Help (Esc closes)", width: :fixed(66), () => {
     draw_entries(keys)
     ui.separator()
     draw_entries(cells)
     if ui.is_pressed(:escape) or ui.is_pressed(:char('?')) or ui.is_pressed(:char('q')) {
-      is_open = false
+      app.dialog = none
     }
   })
 }

@@ -44,7 +44,7 @@ type State { app: App, store: Store, idle_since: MonotonicTime }
 // after Ctrl-Z, counts no more than any other.
 fn time_warning(edit state: State) {
   if state.store.state is not :changed_elsewhere(_) or state.store.may_overwrite() { return }
-  if not state.app.has_dialog() and ui.every("warning", warning_step) {
+  if state.app.dialog is none and ui.every("warning", warning_step) {
     state.store.count_time_warned(min(Clock.monotonic() - state.idle_since, warning_step))
   }
 }

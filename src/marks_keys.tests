@@ -129,7 +129,7 @@ test "M says so if a row has no open conflicts, and adds nothing to undo" {
   var editor = signed_off()
   editor.go_to(1)
   editor.press("M")
-  expect editor.shows("Row 1 has no open conflicts.") and editor.app.form is none
+  expect editor.shows("Row 1 has no open conflicts.") and editor.form() is none
   editor.press("u")
   expect editor.counts(8, 4)
 }
@@ -199,7 +199,7 @@ test "a merged row's mark takes in values that its column allows only later" {
 test "m acts only in the findings, and M only in the rules" {
   var editor = Editor(policy())
   editor.press("m\tM")
-  expect editor.app.form is none and editor.changes == 0
+  expect editor.form() is none and editor.changes == 0
 }
 
 test "a reason that's pasted stays on one line" {

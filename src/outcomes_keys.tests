@@ -81,11 +81,11 @@ test "a rename that's canceled, unchanged or blank leaves nothing to undo" {
   before = editor.file()
   for keys in ["R{escape}", "Rxyz{escape}", "R\r", "R  \r"] {
     editor.press(keys)
-    expect editor.app.form is none and editor.app.notice == "" and editor.file() == before
+    expect editor.form() is none and editor.app.notice == "" and editor.file() == before
   }
 
   editor.press("R{clear}   \r")
-  expect editor.shows("the outcome can't be blank") and editor.app.form is not none
+  expect editor.shows("the outcome can't be blank") and editor.form() is not none
   editor.press(escape)
   expect editor.file() == before
   editor.press("u")
@@ -146,7 +146,7 @@ test "R does nothing with no rows, or in the findings" {
   var empty = Editor(refunds([])), editor = signed_off()
   empty.press("R")
   editor.press("\tR")
-  expect empty.app.form is none and empty.app.notice == "" and editor.app.form is none
+  expect empty.form() is none and empty.app.notice == "" and editor.form() is none
 }
 
 test "the help lists R" {

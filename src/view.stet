@@ -89,7 +89,7 @@ fn finding_dialog(edit app: App) {
   title = "{wording.kind_name(finding)} (↑↓ scroll, Esc closes)"
   ui.dialog("finding", title, width: :fill, height: :fill, () => {
     ui.scroll("whole finding", () => ui.text(lines.join("\n\n")))
-    if ui.is_pressed(:escape) or pressed('v') or pressed('q') { app.is_finding_open = false }
+    if ui.is_pressed(:escape) or pressed('v') or pressed('q') { app.dialog = none }
   })
 }
 
@@ -125,13 +125,11 @@ fn draw(edit app: App, file_name: Str, screen_rows: Size) {
     app.start_trial(ui.has_focus("findings"))
   }
 
-  if app.selected_finding() is not none and pressed('v', help: "view") {
-    app.is_finding_open = true
-  }
+  if app.selected_finding() is not none and pressed('v', help: "view") { app.dialog = :finding }
 
   if pressed('u', help: "undo") { app.undo() }
   if pressed('r') { app.redo() }
-  if pressed('?', help: "all keys") { app.is_help_open = true }
+  if pressed('?', help: "all keys") { app.dialog = :help }
   if pressed('q', help: "quit") { ui.quit() }
   if not app.warning.is_empty() {
     ui.text(app.warning, style: Style { color: :red, bold: true })
@@ -139,9 +137,12 @@ fn draw(edit app: App, file_name: Str, screen_rows: Size) {
 
   ui.label(app.notice)
   ui.key_help()
-  form_view.show(edit app, screen_rows)
-  if app.is_finding_open { finding_dialog(edit app) }
-  help.show(edit app.is_help_open)
+  match app.dialog {
+    some(:form(_)) => form_view.show(edit app, screen_rows)
+    some(:finding) => finding_dialog(edit app)
+    some(:help) => help.show(edit app)
+    none => {}
+  }
 }
 
 pub fn show(edit app: App, file_name: Str) {

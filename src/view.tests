@@ -242,7 +242,7 @@ test "whatever is pressed, the findings are those of the table, and undo restore
   var editor = Editor(flawed())
   for choice in choices.first_items(60) {
     events = editor.session.active_events()
-    if editor.app.form is not none and choice % 2 == 0 {
+    if editor.form() is not none and choice % 2 == 0 {
       editor.press(typing[choice / 2 % typing.size])
     } else {
       editor.session.send_event(events[choice % events.size])
