@@ -24,33 +24,32 @@ pub type Dialog =
 type Version { table: Frozen<Table>, cursor: Cursor, change: Text }
 
 // A change that has been made, and isn't on the screen until it has been checked.
-type Unchecked { table: Table, cursor: Cursor }
+pub data Unchecked { table: Table, cursor: Cursor }
 
 // The screen copies this for each key, so whatever is large is shared.
 pub type App {
-  pub readonly sheet: Frozen<Sheet>,
+  pub readonly sheet: Frozen<Sheet>,          // what's on the screen, and what a change starts from
+  pub readonly unchecked: Unchecked? = none,  // none, except between a key and `check`
   pub cursor: Cursor = Cursor {},
   pub notice: Text = "",   // what the last key did
   pub warning: Text = "",  // stays until the table is saved
   pub dialog: Dialog? = none,
-  unchecked: Unchecked? = none,
   past: List<Version> = [],
   future: List<Version> = [],
 }
   // A change waits for `check`, so that it can be saved first.
-  claim every method except [check] { identical(@sheet.review.table, old @sheet.review.table) }
+  claim every method except [check] { identical(@sheet.table(), (old @sheet).table()) }
   // Each change adds the table from before it to the history, and nothing else touches that.
-  claim every method except [undo, redo, set_table] {
-    if latest_of(@sheet, @unchecked) == latest_of(old @sheet, old @unchecked) {
+  claim every method except [undo, redo, set_table, check] {
+    if @unchecked == old @unchecked {
       @past == old @past
     } else {
-      is_pushed(old @past, latest_of(old @sheet, old @unchecked), @past)
+      old @unchecked is none
+        and @unchecked is some(change)
+        and change.table != @sheet.table()
+        and is_pushed(old @past, @sheet.table(), @past)
     }
   }
-
-fn latest_of(sheet: Sheet, unchecked: Unchecked?) -> read Table {
-  if unchecked is some(change) { change.table } else { sheet.review.table }
-}
 
 spec fn is_pushed(before: [Version], table: Table, after: [Version]) -> Bool {
   after.last() is some(last) and last.table.value == table and after[..after.size - 1] == before
@@ -58,52 +57,45 @@ spec fn is_pushed(before: [Version], table: Table, after: [Version]) -> Bool {
 
 pub fn App.new(take table: Table) -> App { App { sheet: Frozen.of(Sheet(table)) } }
 
-// The table that's on the screen.
-pub fn App.table(self) -> read Table { @sheet.review.table }
-
-// The same, with any change that hasn't been checked yet.
-pub fn App.latest(self) -> read Table { latest_of(@sheet, @unchecked) }
-
-pub fn App.needs_check(self) -> Bool { @unchecked is not none }
-
-pub fn App.has_rows(self) -> Bool { not @table().rows.is_empty() }
+pub fn App.has_rows(self) -> Bool { not @sheet.table().rows.is_empty() }
 
 pub fn App.selected_finding(self) -> read Finding? { @sheet.findings.get(@cursor.finding) }
 
 pub fn App.step_column(edit self, step: Int) {
-  @cursor.column = (@cursor.column + step).clamp(0, @table().columns.size)
+  @cursor.column = (@cursor.column + step).clamp(0, @sheet.table().columns.size)
 }
 
 fn last_index(count: Size) -> Size { max(count - 1, 0) }
 
 // Every change of the table comes through here.
 fn App.set_table(edit self, take table: Table, cursor: Cursor) {
-  require not @needs_check()
-  claim @latest() == old table
+  require @unchecked is none
+  claim @unchecked?.table == old table
 
   @unchecked = Unchecked { table, cursor }
 }
 
 // Checks a changed table afresh, and shows it. Call this after each key.
 pub fn App.check(edit self) {
-  claim not @needs_check() and identical(@table(), (old self).latest())
+  claim @unchecked is none and @past == old @past
+  claim identical(@sheet.table(), (old @unchecked)?.table else (old @sheet).table())
 
   Unchecked { table, cursor } = @unchecked.take() else return
   @sheet = Frozen.of(Sheet(table))
   @cursor = Cursor {
-    row: min(cursor.row, last_index(@table().rows.size)),
-    column: min(cursor.column, @table().columns.size),
+    row: min(cursor.row, last_index(@sheet.table().rows.size)),
+    column: min(cursor.column, @sheet.table().columns.size),
     finding: min(cursor.finding, last_index(@sheet.findings.size)),
   }
 }
 
 fn App.version(self, change: Str) -> Version {
-  Version { table: Frozen.of(@table()), cursor: @cursor, change }
+  Version { table: Frozen.of(@sheet.table()), cursor: @cursor, change }
 }
 
 // Makes a change that can be undone. `change` says what it was, as in "Deleted row 2".
 fn App.change(edit self, take table: Table, cursor: Cursor, change: Str) {
-  if table == @table() {
+  if table == @sheet.table() {
     @cursor = cursor
     return
   }
@@ -117,8 +109,9 @@ fn App.change(edit self, take table: Table, cursor: Cursor, change: Str) {
 pub fn App.undo(edit self) {
   // It brings back the latest table in the history, and keeps this one for a redo.
   claim (old @past).is_empty()
-    or (is_pushed(@past, @latest(), old @past)
-      and is_pushed(old @future, (old self).latest(), @future))
+    or (@unchecked is some(change)
+      and is_pushed(@past, change.table, old @past)
+      and is_pushed(old @future, @sheet.table(), @future))
 
   earlier = @past.pop() else {
     @notice = "There's nothing to undo."
@@ -132,8 +125,9 @@ pub fn App.undo(edit self) {
 
 pub fn App.redo(edit self) {
   claim (old @future).is_empty()
-    or (is_pushed(@future, @latest(), old @future)
-      and is_pushed(old @past, (old self).latest(), @past))
+    or (@unchecked is some(change)
+      and is_pushed(@future, change.table, old @future)
+      and is_pushed(old @past, @sheet.table(), @past))
 
   later = @future.pop() else {
     @notice = "There's nothing to redo."
@@ -148,7 +142,7 @@ pub fn App.redo(edit self) {
 pub fn App.delete_row(edit self) {
   require @has_rows()
 
-  var table = copy @table()
+  var table = copy @sheet.table()
   rows.remove(edit table, @cursor.row)
   @change(table, @cursor, "Deleted row {@cursor.row + 1}")
 }
@@ -156,54 +150,54 @@ pub fn App.delete_row(edit self) {
 // Swaps the cursor's row with the one above it or below it, if there is one.
 pub fn App.move_row(edit self, step: Int) {
   (from, to) = (@cursor.row, @cursor.row + step)
-  if not 0 <= to < @table().rows.size { return }
-  var table = copy @table()
+  if not 0 <= to < @sheet.table().rows.size { return }
+  var table = copy @sheet.table()
   rows.exchange(edit table, from, to)
   @change(table, Cursor { ..@cursor, row: to }, "Swapped rows {from + 1} and {to + 1}")
 }
 
 // A new row goes below the cursor.
-fn App.next_row(self) -> Size { min(@cursor.row + 1, @table().rows.size) }
+fn App.next_row(self) -> Size { min(@cursor.row + 1, @sheet.table().rows.size) }
 
 pub fn App.start_new_row(edit self) {
-  blank = Row { cells: List.filled(@table().columns.size, Cell.anything), outcome: "" }
-  @dialog = :form(forms.add_row(@table(), @next_row(), blank))
+  blank = Row { cells: List.filled(@sheet.table().columns.size, Cell.anything), outcome: "" }
+  @dialog = :form(forms.add_row(@sheet.table(), @next_row(), blank))
 }
 
 pub fn App.start_copy_of_row(edit self) {
   require @has_rows()
 
-  @dialog = :form(forms.add_row(@table(), @next_row(), @table().rows[@cursor.row]))
+  @dialog = :form(forms.add_row(@sheet.table(), @next_row(), @sheet.table().rows[@cursor.row]))
 }
 
 pub fn App.start_editing_row(edit self) {
   require @has_rows()
 
-  @dialog = :form(forms.edit_row(@table(), @cursor.row, @cursor.column))
+  @dialog = :form(forms.edit_row(@sheet.table(), @cursor.row, @cursor.column))
 }
 
 pub fn App.start_renaming_outcome(edit self) {
   require @has_rows()
 
-  @dialog = :form(forms.rename_outcome(@table(), @table().rows[@cursor.row].outcome))
+  @dialog = :form(forms.rename_outcome(@sheet.table(), @sheet.table().rows[@cursor.row].outcome))
 }
 
-pub fn App.is_on_condition(self) -> Bool { @cursor.column < @table().columns.size }
+pub fn App.is_on_condition(self) -> Bool { @cursor.column < @sheet.table().columns.size }
 
 // A new column goes after the cursor's, and always before the outcome.
 pub fn App.start_new_column(edit self, kind: ColumnKind) {
-  @dialog = :form(forms.add_column(min(@cursor.column + 1, @table().columns.size), kind))
+  @dialog = :form(forms.add_column(min(@cursor.column + 1, @sheet.table().columns.size), kind))
 }
 
 pub fn App.start_editing_column(edit self) {
   require @is_on_condition()
 
-  @dialog = :form(forms.edit_column(@table(), @cursor.column))
+  @dialog = :form(forms.edit_column(@sheet.table(), @cursor.column))
 }
 
 // The count of lost marks comes first, so that a column's long name can't push it off the screen.
 fn App.change_column(edit self, take table: Table, change: Str) {
-  lost = @table().marks.size - table.marks.size
+  lost = @sheet.table().marks.size - table.marks.size
   @change(table, @cursor, change)
   if lost > 0 { @notice = "{wording.lost_marks_text(lost)} {@notice}" }
 }
@@ -211,16 +205,16 @@ fn App.change_column(edit self, take table: Table, change: Str) {
 pub fn App.delete_column(edit self) {
   require @is_on_condition()
 
-  var table = copy @table()
+  var table = copy @sheet.table()
   columns.remove(edit table, @cursor.column)
-  @change_column(table, "Deleted the column {@table().columns[@cursor.column].name}")
+  @change_column(table, "Deleted the column {@sheet.table().columns[@cursor.column].name}")
 }
 
 // Asks for a reason to mark an open conflict, or removes a meant one's mark.
 pub fn App.toggle_mark(edit self, conflict: Conflict) {
   whose = "rows {conflict.first + 1} and {conflict.second + 1}"
   if conflict.is_meant() {
-    var table = copy @table()
+    var table = copy @sheet.table()
     table.marks.swap_remove(conflict.pair())
     @change(table, @cursor, "Removed the mark of {whose}")
   } else {
@@ -244,7 +238,7 @@ pub fn App.start_marking_row(edit self) {
 }
 
 fn App.apply_form(edit self, form: Form) {
-  var table = copy @table()
+  var table = copy @sheet.table()
   match form.purpose {
     :add_row(at) => {
       rows.insert(edit table, at, form.row(table.columns))
@@ -302,24 +296,24 @@ pub fn App.go_to_finding(edit self) {
 
 // The row goes last, though any place would do, since a gap shares no case with another row.
 pub fn App.start_filling_gap(edit self, take cells: List<Cell>) {
-  @dialog = :form(forms.fill_gap(@table(), cells))
+  @dialog = :form(forms.fill_gap(@sheet.table(), cells))
 }
 
 pub fn App.accept_merge(edit self, merge: Merge) {
-  require not @needs_check() and @sheet.review.merges.has(merge)
+  require @unchecked is none and @sheet.review.merges.has(merge)
 
   // The merge is made, and no case's outcome changes.
-  claim @latest().rows == merges.rows_after(old @sheet.review.table.rows, merge)
-  claim @latest().columns == old @sheet.review.table.columns
+  claim @unchecked?.table.rows == merges.rows_after(@sheet.table().rows, merge)
+  claim @unchecked?.table.columns == @sheet.table().columns
   claim every case: List<Int> {
-    if is_case(@latest().columns, case) {
-      outcome(@latest().rows, case) == outcome(old @sheet.review.table.rows, case)
+    if @unchecked?.table is some(merged) and is_case(merged.columns, case) {
+      outcome(merged.rows, case) == outcome(@sheet.table().rows, case)
     }
   }
 
   cursor = Cursor { ..@cursor, row: merge.first }
   @change(
-    merge_rows.apply(@table(), merge),
+    merge_rows.apply(@sheet.table(), merge),
     cursor,
     "Merged rows {merge.first + 1} and {merge.second + 1}",
   )
@@ -329,5 +323,5 @@ pub fn App.accept_merge(edit self, merge: Merge) {
 pub fn App.start_trial(edit self, is_on_findings: Bool) {
   of_finding = if is_on_findings or not @has_rows() { @selected_finding()?.example() } else { none }
   start = of_finding else @sheet.review.reach[@cursor.row].example()
-  @dialog = :form(forms.try_case(@table().columns, start))
+  @dialog = :form(forms.try_case(@sheet.table().columns, start))
 }

@@ -13,7 +13,7 @@ test "a table is built from nothing" {
   var editor = Editor(Table {})
   expect editor.shows("Press n to add a column")
   editor.press("nDays\r\r>=0\rnAmount\r2\r>=0\rcReason\rdamaged,late, unwanted\r")
-  expect editor.app.table() == refunds([]) and editor.shows("Press a to add a row")
+  expect editor.table() == refunds([]) and editor.shows("Press a to add a row")
 }
 
 test "a new column accepts anything, and a deleted one comes back with undo" {
@@ -23,7 +23,7 @@ test "a new column accepts anything, and a deleted one comes back with undo" {
   editor.press("DDDDD")
   expect first_row(editor) == "< 30 | refund"
   editor.press("uuuu")
-  expect editor.app.table() == with_one_row().app.table()
+  expect editor.table() == with_one_row().table()
 }
 
 test "two columns can't share a name" {
@@ -50,7 +50,7 @@ fn reasons_after(choices: Str) -> Text {
   var editor = with_one_row()
   editor.press("{right}{right}e{down}{clear}{choices}\r")
   if editor.form()?.refusal is some(refusal) { return refusal.message }
-  expect table_file.decode(table_file.encode(editor.app.table())).table == editor.app.table()
+  expect table_file.decode(table_file.encode(editor.table())).table == editor.table()
   editor.app.sheet.texts[0][2]
 }
 
@@ -126,23 +126,23 @@ test "a changed column keeps each case's outcome, or is refused for a cell" (see
     var editor = editor_at(sample, at)
     redefine(edit editor, after)
     if sample.lines.find_where(line => not can_keep(line.cells[at], before, after)) is some(row) {
-      expect editor.shows("change row {row + 1} first") and editor.app.table() == sample.table()
+      expect editor.shows("change row {row + 1} first") and editor.table() == sample.table()
       continue
     }
 
     var changed = Sample { headings: sample.headings, lines: [] }
     changed.headings[at] = after
-    expect editor.form() is none and editor.app.table().columns == changed.table().columns
+    expect editor.form() is none and editor.table().columns == changed.table().columns
     for (value, was) in values_after(before, after) {
       for row, line in sample.lines {
-        expect editor.app.table().rows[row].cells[at].accepts(after.count_of(value))
+        expect editor.table().rows[row].cells[at].accepts(after.count_of(value))
           == before.fits(was, line.cells[at])
       }
 
       for case in sample.some_cases(seed).first_items(5) {
         var earlier = copy case, counts = sample.counts_of(case)
         (earlier[at], counts[at]) = (was, after.count_of(value))
-        expect outcome(editor.app.table().rows, counts) == sample.outcome(earlier)
+        expect outcome(editor.table().rows, counts) == sample.outcome(earlier)
       }
     }
   }
@@ -156,14 +156,14 @@ test "a new column changes no outcome, and a deleted one takes only its own cell
   for case in sample.some_cases(seed) {
     var counts = sample.counts_of(case)
     counts.insert(at + 1, 7)
-    expect outcome(editor.app.table().rows, counts) == sample.outcome(case)
+    expect outcome(editor.table().rows, counts) == sample.outcome(case)
   }
 
   var rest = copy sample
   _ = rest.headings.remove(at)
   for edit line in rest.lines { _ = line.cells.remove(at) }
   editor.press("uD")
-  expect editor.app.table() == rest.table()
+  expect editor.table() == rest.table()
 }
 
 test "an end that gets too long for more decimal places is refused" {
@@ -178,7 +178,7 @@ fn with_one_mark() -> Editor {
 }
 
 fn marked_cells(editor: Editor) -> Text {
-  table = editor.app.table()
+  table = editor.table()
   notation.cell_texts(table.columns, table.marks[(0, 1)].cells).join(" | ")
 }
 
@@ -204,10 +204,10 @@ test "a deleted column takes the marks that have a condition on it" {
   editor.press("{right}D")
   expect marked_cells(editor) == "< 30 | late" and not editor.shows("went")
   editor.press("D")
-  expect editor.app.table().marks.is_empty()
+  expect editor.table().marks.is_empty()
   expect editor.shows("1 mark went. Deleted the column Reason.")
   editor.press("uu")
-  expect editor.app.table() == with_one_mark().app.table()
+  expect editor.table() == with_one_mark().table()
 }
 
 test "a mark that can't be kept goes, and doesn't stop the change" {
@@ -221,7 +221,7 @@ test "a mark that can't be kept goes, and doesn't stop the change" {
       "{right}{right}e{down}{clear}damaged, unwanted\r",
     )
   )
-  expect editor.shows("1 mark went. Changed the column") and editor.app.table().marks.is_empty()
+  expect editor.shows("1 mark went. Changed the column") and editor.table().marks.is_empty()
   editor.press("u")
-  expect editor.app.table() == table
+  expect editor.table() == table
 }

@@ -30,12 +30,14 @@ pub fn Editor.press(edit self, keys: Str) {
   @session.send_keys(keys)
   frame = @session.render((edit provider) => with ui.View = edit provider {
     view.show(edit @app, "rules.json")
-    if @app.needs_check() { @changes += 1 }
+    if @app.unchecked is not none { @changes += 1 }
     @app.check()
   })
 
   @screen = frame.text()
 }
+
+pub fn Editor.table(self) -> read Table { @app.sheet.table() }
 
 pub fn Editor.form(self) -> Form? {
   if @app.dialog is some(:form(form)) { form } else { none }

@@ -81,7 +81,6 @@ fn draw_guidance(form: Form, table: Table, field: Size, rows: Size) {
 }
 
 pub fn show(edit app: App, screen_rows: Size) {
-  sheet = app.sheet
   some(:form(form)) = edit app.dialog else panic("a form is open")
 
   // The fields get at most half of the room, so that the reply stays on the screen.
@@ -101,7 +100,7 @@ pub fn show(edit app: App, screen_rows: Size) {
       entered = draw_fields(edit form)
     })
 
-    draw_guidance(form, sheet.review.table, field, guidance_rows)
+    draw_guidance(form, app.sheet.table(), field, guidance_rows)
     is_closed = ui.is_pressed(:escape)
   })
 

@@ -12,22 +12,22 @@ const one_row = ["<= 30 | * | * | refund"]
 test "a row is added field by field, and blanks mean anything" {
   var editor = Editor(refunds(one_row))
   editor.press("a>30\r\rd, UN\rdeny\r")
-  expect editor.app.table() == refunds([one_row[0], "> 30 | * | damaged, unwanted | deny"])
+  expect editor.table() == refunds([one_row[0], "> 30 | * | damaged, unwanted | deny"])
   expect editor.shows("Added row 2.") and editor.shows("No row covers Days >= 31; Reason: late.")
 }
 
 test "Enter edits the cell at the cursor" {
   var editor = Editor(refunds(one_row))
   editor.press("{right}\r< 9.99\r")
-  expect editor.app.table() == refunds(["<= 30 | < 9.99 | * | refund"])
+  expect editor.table() == refunds(["<= 30 | < 9.99 | * | refund"])
   editor.press("\r{clear}{down}late\r")
-  expect editor.app.table() == refunds(["<= 30 | * | late | refund"])
+  expect editor.table() == refunds(["<= 30 | * | late | refund"])
 }
 
 test "a copy of a row starts with its cells" {
   var editor = Editor(refunds(one_row))
   editor.press("y{down}{down}late\r{clear}deny\r")
-  expect editor.app.table() == refunds([one_row[0], "<= 30 | * | late | deny"])
+  expect editor.table() == refunds([one_row[0], "<= 30 | * | late | deny"])
 }
 
 test "the hint for an outcome lists the first eight that are in use" {
@@ -43,17 +43,17 @@ test "a mistake keeps the form open at its field, and the table as it was" {
   var editor = Editor(refunds(one_row))
   editor.press("a\r< 1.005\r\rdeny\r")
   expect editor.shows("Amount: 1.005 has more than 2 decimal places")
-  expect editor.app.table() == refunds(one_row)
+  expect editor.table() == refunds(one_row)
   editor.press("\x7f")
   expect not editor.shows("more than 2")
   editor.press("\r\r\r")
-  expect editor.app.table() == refunds([one_row[0], "* | < 1 | * | deny"])
+  expect editor.table() == refunds([one_row[0], "* | < 1 | * | deny"])
 }
 
 test "Esc drops what was typed, and letters in a form aren't commands" {
   var editor = Editor(refunds(one_row))
   editor.press("\r{down}{up}dqu{escape}")
-  expect editor.app.table() == refunds(one_row) and editor.form() is none
+  expect editor.table() == refunds(one_row) and editor.form() is none
   expect not editor.session.has_quit()
 }
 
@@ -63,7 +63,7 @@ test "first letters stand for a choice only if they fit just one" {
   editor.press("ago\rx\r")
   expect editor.shows(`"go" isn't one of`)
   editor.press("ld\r\ra*\ry\r")
-  expect editor.app.table().rows.map(row => row.cells[0]) == [:one_of([0]), :anything]
+  expect editor.table().rows.map(row => row.cells[0]) == [:one_of([0]), :anything]
 }
 
 // A table with these choices, and a row for each.
@@ -76,7 +76,7 @@ test "a number isn't completed, in a cell or in a trial" {
   var editor = Editor(lookup(["10", "25", "50"]))
   editor.press(each("\r{clear}5\r", "\r{clear}10, 5\r", "t5"))
   expect editor.shows(`"5" isn't one of: 10, 25, 50`)
-  expect editor.app.table() == lookup(["10", "25", "50"])
+  expect editor.table() == lookup(["10", "25", "50"])
   editor.press(escape)
   editor.set_cell(1, 1, "50")
   expect editor.app.sheet.texts[0][0] == "50"
@@ -170,7 +170,7 @@ test "fields whose long names begin alike can be told apart" {
 test "a trial starts from the selected finding's example" {
   var editor = Editor(refunds(one_row))
   editor.press("\tt")
-  expect editor.form()?.case(editor.app.table().columns) == [31, 0, 0]
+  expect editor.form()?.case(editor.table().columns) == [31, 0, 0]
 }
 
 test "a case can be tried before there are rows, and changes nothing" {
@@ -183,7 +183,7 @@ test "typing a drawn table's rows gives the table that its file does" (seed: u64
   sample = Sample(seed)
   var editor = Editor(Sample { ..sample, lines: [] }.table())
   for line in sample.lines { editor.press("a{line.cells.join("\r")}\r{line.outcome}\r") }
-  expect editor.app.table() == sample.table()
+  expect editor.table() == sample.table()
 }
 
 test "a form that's accepted as it opened changes no row or column" (seed: u64) {
@@ -205,9 +205,9 @@ test "a case that's tried gets the first row that fits it, and names the others"
       none => expect editor.shows("No row matches it")
     }
 
-    typed = editor.form()?.case(editor.app.table().columns) else panic("the form is open")
+    typed = editor.form()?.case(editor.table().columns) else panic("the form is open")
     expect typed == sample.counts_of(case)
-    answer = wording.trial(editor.app.table(), typed).join(" ")
+    answer = wording.trial(editor.table(), typed).join(" ")
     for row, line in sample.lines {
       expect answer.lower_ascii().contains("row {row + 1} ") == sample.fits(case, line.cells)
     }
@@ -226,7 +226,7 @@ test "filling a gap gives an outcome to just the cases that it described" (seed:
   editor.press("\t{down.repeat(at)}\rask\r")
   var filled = copy sample
   filled.lines.push(Line { cells, outcome: "ask" })
-  expect editor.app.table() == filled.table()
+  expect editor.table() == filled.table()
 }
 
 // Up to 30 columns with long names and up to 150 choices, and a row that takes anything.

@@ -53,7 +53,7 @@ fn draw_number(app: App, row: Size) {
 }
 
 fn draw_rows(edit app: App, room: Size) {
-  count = app.table().rows.size
+  count = app.sheet.table().rows.size
   number_width = "{count}".size + pointer_width
   cell_room = room - number_width - column_gap - status_width - scroll_bar_width
   widest = max(min(max_cell_width, cell_room - pointer_width - column_gap), 1)
@@ -95,12 +95,12 @@ fn draw_rows(edit app: App, room: Size) {
 
 // Says what the cursor's column takes, or what to do next while the table is empty.
 fn hint(app: App) -> Text {
-  if app.table().columns.is_empty() {
+  if app.sheet.table().columns.is_empty() {
     return "Press n to add a column of numbers, or c for one of choices."
   }
 
   if not app.has_rows() { return "Press a to add a row, or n or c for another column." }
-  column = app.table().columns.get(app.cursor.column)
+  column = app.sheet.table().columns.get(app.cursor.column)
     else return "The first row that matches a case decides its outcome."
   "{column.name} takes {notation.kind_text(column)}."
 }

@@ -37,7 +37,7 @@ const warning_step = 50ms
 // `idle_since` is when `respond` last returned.
 type State { app: App, store: Store, idle_since: MonotonicTime }
   // No change can go unnoticed.
-  claim if @store.state == :saved { @store.table == @app.sheet.review.table }
+  claim if @store.state == :saved { @store.table == @app.sheet.table() }
 
 // A key doesn't say when it was pressed, and may have waited behind slow work. So only time that's
 // spent waiting for keys counts, which can't pass while an O is queued. A step that's late, as
@@ -50,18 +50,18 @@ fn time_warning(edit state: State) {
 }
 
 fn save_changes(edit state: State, path: Path) {
-  if state.app.needs_check() {
+  if state.app.unchecked is some(change) {
     // A signal may have come already, while a form was being read.
-    as_cleanup(() => state.store.save(path, state.app.latest()))
+    as_cleanup(() => state.store.save(path, change.table))
     state.app.check()
   }
 
   if state.store.state != :saved and ui.is_pressed(:char('S')) {
-    state.store.save(path, state.app.table())
+    state.store.save(path, state.app.sheet.table())
   }
 
   if state.store.may_overwrite() and ui.is_pressed(:char('O')) {
-    state.store.overwrite(path, state.app.table())
+    state.store.overwrite(path, state.app.sheet.table())
   }
 
   state.app.warning = state.store.warning()
@@ -77,9 +77,9 @@ fn export(edit app: App, path: Path, title: Str) {
 // Draws the screen and handles a key.
 fn respond(edit state: State, path: Path, report_path: Path, file_name: Str) {
   // After every key, the table on the screen is the one that was saved, or else there's a warning.
-  claim not state.app.needs_check()
+  claim state.app.unchecked is none
   claim state.app.warning.is_empty() == (state.store.state == :saved)
-  claim if state.store.state == :saved { state.store.table == state.app.sheet.review.table }
+  claim if state.store.state == :saved { state.store.table == state.app.sheet.table() }
 
   // However long a check takes, no edit waits for it to be saved.
   claim before Sheet.new(checked) { Store.save(table: checked) called }
@@ -116,9 +116,12 @@ fn run(options: Options) -> ui.Ending {
   // If a signal stopped the program, it exits by that signal once main has returned.
   if received is some(signal) { Signals.exit_with_signal(signal) }
 
-  if state.store.state != :saved { as_cleanup(() => state.store.save(path, state.app.table())) }
   if state.store.state != :saved {
-    Console.print(table_file.encode(state.app.table()))
+    as_cleanup(() => state.store.save(path, state.app.sheet.table()))
+  }
+
+  if state.store.state != :saved {
+    Console.print(table_file.encode(state.app.sheet.table()))
     fail Failure { message: "the table couldn't be saved, so it's printed above" }
   }
 

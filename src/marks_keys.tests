@@ -30,7 +30,7 @@ test "M marks a row's conflicts, in one step that's exported, undone and saved" 
   editor.press("u")
   expect editor.counts(8, 4)
   editor.press("r")
-  expect editor.counts(4, 8) and reopened(table_file.encode(editor.app.table())).counts(4, 8)
+  expect editor.counts(4, 8) and reopened(table_file.encode(editor.table())).counts(4, 8)
 }
 
 test "narrowing a row keeps its marks, and widening it opens them until it's put back" {
@@ -50,14 +50,14 @@ test "narrowing a row keeps its marks, and widening it opens them until it's put
   editor.set_cell(2, 1, "<= 90")
   expect editor.counts(4, 8)
 
-  text = table_file.encode(editor.app.table())
+  text = table_file.encode(editor.table())
   expect reopened(text.replace(`["<= 90"`, `["<= 120"`)).counts(6, 6)
 }
 
 test "a mark waits while its rows don't conflict" {
   var editor = signed_off()
   editor.set_cell(1, 5, "refund")
-  editor = reopened(table_file.encode(editor.app.table()))
+  editor = reopened(table_file.encode(editor.table()))
   editor.set_cell(1, 5, "no refund")
   expect editor.counts(4, 8)
 }
@@ -112,13 +112,13 @@ test "m marks one conflict unless it's canceled, and removes a mark" {
   editor.press("mSlip")
   expect editor.shows("Mark 1 conflict of rows 3 and 4 as meant")
   editor.press(escape)
-  expect editor.app.table() == signed_off().app.table()
+  expect editor.table() == signed_off().table()
 
   editor.press("m\r")
   expect editor.counts(3, 9) and editor.app.selected_finding()?.rows() == [2, 4]
   editor.select(3, 4)
   editor.press("m")
-  expect editor.counts(4, 8) and editor.app.table() == signed_off().app.table()
+  expect editor.counts(4, 8) and editor.table() == signed_off().table()
   editor.press("u")
   expect editor.counts(3, 9)
   editor.press("u")
@@ -205,7 +205,7 @@ test "m acts only in the findings, and M only in the rules" {
 test "a reason that's pasted stays on one line" {
   var editor = Editor(policy())
   editor.press("M\x1b[200~ one\ntwo \x1b[201~\r")
-  expect editor.app.table().marks[(0, 1)].reason == "one two"
+  expect editor.table().marks[(0, 1)].reason == "one two"
 }
 
 test "the line of keys offers m, and stays one line" {

@@ -207,14 +207,14 @@ test "after any edits, just the conflicts that my marks cover are meant" (seed: 
   var editor = Editor(Model(drawn).table)
   var ledger = Ledger { entries: List.filled_by(drawn.size, at => entry_for(drawn[at], at)) }
   for id in drawn.size..drawn.size + 24 {
-    before = copy editor.app.table()
+    before = copy editor.table()
     step(edit editor, edit ledger, edit rng, id)
     ledger.check(editor.app.sheet.review)
-    table = copy editor.app.table()
+    table = copy editor.table()
     expect table_file.decode(table_file.encode(table)) == table_file.Contents { table }
     if table != before {
       editor.press("u")
-      expect editor.app.table() == before
+      expect editor.table() == before
       editor.press("r")
     }
   }

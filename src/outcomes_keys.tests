@@ -12,9 +12,9 @@ fn Editor.rename(edit self, row: Int, name: Str) {
   @press("R{clear}{name}\r")
 }
 
-fn Editor.outcomes(self) -> Text { @app.table().rows.map(row => row.outcome).join(" | ") }
+fn Editor.outcomes(self) -> Text { @table().rows.map(row => row.outcome).join(" | ") }
 
-fn Editor.file(self) -> Text { table_file.encode(@app.table()) }
+fn Editor.file(self) -> Text { table_file.encode(@table()) }
 
 test "R renames an outcome and keeps its marks, in one step that's undone and saved" {
   var editor = signed_off(receipt_reason)
@@ -97,7 +97,7 @@ test "R renames a hidden row too, but no choice, and no outcome in another case"
   var editor = Editor(table_of([choice_column("Wants", ["refund", "swap"])], lines))
   editor.rename(1, "pay")
   expect editor.outcomes() == "pay | Refund | pay"
-  expect editor.app.table().columns[0].kind == :choice(["refund", "swap"])
+  expect editor.table().columns[0].kind == :choice(["refund", "swap"])
   expect editor.shows("0 conflicts, 1 hidden row, 0 gaps")
 }
 

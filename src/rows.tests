@@ -8,7 +8,7 @@ const lines = ["1 | * | * | a", "2 | * | * | b", "* | * | * | c"]
 fn after(keys: Str) -> Table {
   var editor = Editor(marked(lines, [(1, 3, "One"), (2, 3, "Two")]))
   editor.press(keys)
-  editor.app.table()
+  editor.table()
 }
 
 test "marks follow their rows past a copy, which has none" {

@@ -59,7 +59,7 @@ test "the file holds the table on the screen after each change, undo and redo" w
         before = read_file("rules.json")
         twin.press(keys)
         press(editor, keys, "{prefix}{notice}")
-        expect read_file("rules.json") == table_file.encode(twin.app.table())
+        expect read_file("rules.json") == table_file.encode(twin.table())
         expect read_file("rules.json") != before
       }
     }
@@ -249,7 +249,7 @@ test "whatever happens, my work is saved or I'm told, and theirs goes only if I 
 
       set_disk_fault(turn.disk.fault, optional: true)
 
-      (warning, table) = (warning_on(editor), copy twin.app.table())
+      (warning, table) = (warning_on(editor), copy twin.table())
       keys: Text = match turn.action {
         :swap_rows => if twin.app.cursor.row == 0 { "J" } else { "K" }
         :undo => "u"
@@ -267,11 +267,11 @@ test "whatever happens, my work is saved or I'm told, and theirs goes only if I 
       if is_answer and warning == :overwrite { their_text = none }
       if their_text is not none { expect read_file("rules.json") == their_text }
       if warning_on(editor) == :overwrite { expect their_text is not none }
-      if twin.app.table() != table or is_answer {
+      if twin.table() != table or is_answer {
         is_saved = turn.disk == :working and their_text is none
         expect (warning_on(editor) == :no_warning) == is_saved
         if is_saved {
-          expect read_file("rules.json") == table_file.encode(twin.app.table())
+          expect read_file("rules.json") == table_file.encode(twin.table())
         }
       } else {
         expect warning_on(editor) == warning

@@ -59,7 +59,7 @@ fn statuses_of(checked: Review) -> List<Status> {
 }
 
 pub fn Sheet.new(take table: Table) -> Sheet {
-  claim identical(result.review.table, old table)
+  claim identical(result.table(), old table)
 
   titles = table.columns.map(column => column.name) + [outcome_title]
   texts = table.rows.map(row => notation.cell_texts(table.columns, row.cells) + [row.outcome])
@@ -78,3 +78,5 @@ pub fn Sheet.new(take table: Table) -> Sheet {
     widths,
   }
 }
+
+pub fn Sheet.table(self) -> read Table { @review.table }

@@ -25,7 +25,7 @@ fn draw_finding(app: App, at: Size, rows: Size) {
   style = Style { color: finding_color(finding), bold: true }
   runs: List<Run> = [
     Run { text: wording.kind_name(finding).pad_end(10), style },
-    Run { text: wording.headline(app.table(), finding) },
+    Run { text: wording.headline(app.sheet.table(), finding) },
   ]
   ui.column(height: :at_most(rows), () => ui.styled_text(runs, wraps: at == app.cursor.finding))
 }
@@ -67,7 +67,7 @@ fn findings_panel(edit app: App) {
         color: :green,
       })
 
-    evidence = wording.evidence(app.table(), finding)
+    evidence = wording.evidence(app.sheet.table(), finding)
     ui.with_size((_, rows) => {
       list_findings(edit app)
       ui.separator()
@@ -85,7 +85,8 @@ fn pressed(key: Char, help: Str = "") -> Bool { ui.is_pressed(:char(key), help: 
 // Shows all of the selected finding, which its panel may not have room for.
 fn finding_dialog(edit app: App) {
   finding: Finding = app.selected_finding() else panic("the table can't change behind a dialog")
-  lines = [wording.headline(app.table(), finding)] + wording.evidence(app.table(), finding)
+  lines =
+    [wording.headline(app.sheet.table(), finding)] + wording.evidence(app.sheet.table(), finding)
   title = "{wording.kind_name(finding)} (↑↓ scroll, Esc closes)"
   ui.dialog("finding", title, width: :fill, height: :fill, () => {
     ui.scroll("whole finding", () => ui.text(lines.join("\n\n")))
@@ -112,7 +113,7 @@ fn rules_panel(edit app: App, file_name: Str) {
 }
 
 fn draw(edit app: App, file_name: Str, screen_rows: Size) {
-  claim identical(app.sheet.review.table, old app.sheet.review.table)
+  claim identical(app.sheet.table(), (old app).sheet.table())
 
   ui.intercept_keys(_ => {
     app.notice.clear()
@@ -121,7 +122,7 @@ fn draw(edit app: App, file_name: Str, screen_rows: Size) {
 
   rules_panel(edit app, file_name)
   findings_panel(edit app)
-  if not app.table().columns.is_empty() and pressed('t', help: "try") {
+  if not app.sheet.table().columns.is_empty() and pressed('t', help: "try") {
     app.start_trial(ui.has_focus("findings"))
   }
 
@@ -146,7 +147,7 @@ fn draw(edit app: App, file_name: Str, screen_rows: Size) {
 }
 
 pub fn show(edit app: App, file_name: Str) {
-  claim identical(app.sheet.review.table, old app.sheet.review.table)
+  claim identical(app.sheet.table(), (old app).sheet.table())
 
   ui.with_size((_, rows) => draw(edit app, file_name, rows))
 }

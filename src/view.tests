@@ -99,7 +99,7 @@ test "deleting, copying, moving and editing act on the cursor's row alone" (seed
     }
   }
 
-  expect editor.app.table() == changed.table()
+  expect editor.table() == changed.table()
 }
 
 test "each finding in turn has its own example, and highlights the rows it names" (seed: u64) {
@@ -178,7 +178,7 @@ test "deleting a row brings the findings up to date, and so do undo and redo" {
   editor.press("{down}d")
   expect editor.shows("Deleted row 2.") and editor.shows("0 conflicts, 1 hidden row, 1 gap")
   editor.press("u")
-  expect editor.app.table() == flawed() and editor.shows("1 conflict, 1 hidden row")
+  expect editor.table() == flawed() and editor.shows("1 conflict, 1 hidden row")
   editor.press("r")
   expect editor.shows("Redone: Deleted row 2.") and editor.shows("0 conflicts")
   editor.press("r")
@@ -190,7 +190,7 @@ test "moving a hidden row up brings it out, and the cursor goes with it" {
   editor.press("{down}{down}KKK")
   expect editor.shows("1 ▸5 * late refund") and editor.shows("0 hidden rows")
   editor.press("JJJ")
-  expect editor.app.table() == flawed()
+  expect editor.table() == flawed()
 }
 
 test "a new change can't be followed by a redo, and every row can be deleted" {
@@ -198,7 +198,7 @@ test "a new change can't be followed by a redo, and every row can be deleted" {
   editor.press("duddddJKr")
   expect not editor.app.has_rows() and editor.shows("nothing to redo")
   editor.press("uuuu")
-  expect editor.app.table() == flawed() and editor.shows("nothing to undo")
+  expect editor.table() == flawed() and editor.shows("nothing to undo")
 }
 
 test "Enter on a conflict goes to its later row" {
@@ -218,15 +218,15 @@ test "Enter on a merge makes it, and undo takes it back" {
   table = refunds(["< 30 | * | * | refund", "> 60 | * | * | deny", "30..60 | * | * | refund"])
   var editor = Editor(table)
   editor.press("\t\r")
-  expect editor.app.table() == refunds(["<= 60 | * | * | refund", "> 60 | * | * | deny"])
+  expect editor.table() == refunds(["<= 60 | * | * | refund", "> 60 | * | * | deny"])
   editor.press("u")
-  expect editor.app.table() == table
+  expect editor.table() == table
 }
 
 test "the help opens and closes, and keys don't edit behind it" {
   var editor = Editor(flawed())
   editor.press("?d")
-  expect editor.shows("move the row up") and editor.app.table() == flawed()
+  expect editor.shows("move the row up") and editor.table() == flawed()
   editor.press("q")
   expect not editor.shows("move the row up") and not editor.session.has_quit()
 }
@@ -250,12 +250,12 @@ test "whatever is pressed, the findings are those of the table, and undo restore
     }
 
     if editor.session.has_quit() { return }
-    reopened = table_file.decode(table_file.encode(editor.app.table())).table
-    expect reopened == editor.app.table()
+    reopened = table_file.decode(table_file.encode(editor.table())).table
+    expect reopened == editor.table()
     expect editor.app.sheet.findings == Review(reopened).findings()
   }
 
   editor.press(escape)
   editor.press("u".repeat(editor.changes))
-  expect editor.app.table() == flawed()
+  expect editor.table() == flawed()
 }
