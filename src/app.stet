@@ -8,7 +8,7 @@ import ./merges { Merge }
 import ./outcomes
 import ./review { Finding }
 import ./rows
-import ./rules { Cell, Row, Table, is_case, outcome }
+import ./rules { Cell, Column, Pair, Row, Table, is_case, outcome }
 import ./sheet { Sheet }
 import ./wording
 
@@ -170,10 +170,22 @@ pub fn App.start_copy_of_row(edit self) {
   @dialog = :form(forms.add_row(@sheet.table(), @next_row(), @sheet.table().rows[@cursor.row]))
 }
 
+fn App.add_row(edit self, at: Size, take row: Row) {
+  var table = copy @sheet.table()
+  rows.insert(edit table, at, row)
+  @change(table, Cursor { ..@cursor, row: at }, "Added row {at + 1}")
+}
+
 pub fn App.start_editing_row(edit self) {
   require @has_rows()
 
   @dialog = :form(forms.edit_row(@sheet.table(), @cursor.row, @cursor.column))
+}
+
+fn App.edit_row(edit self, at: Size, take row: Row) {
+  var table = copy @sheet.table()
+  table.rows[at] = row
+  @change(table, @cursor, "Changed row {at + 1}")
 }
 
 pub fn App.start_renaming_outcome(edit self) {
@@ -182,11 +194,22 @@ pub fn App.start_renaming_outcome(edit self) {
   @dialog = :form(forms.rename_outcome(@sheet.table(), @sheet.table().rows[@cursor.row].outcome))
 }
 
+fn App.rename_outcome(edit self, from: Str, to: Str) {
+  change = wording.renamed_text(@sheet.table(), from, to)
+  @change(outcomes.renamed(@sheet.table(), from, to), @cursor, change)
+}
+
 pub fn App.is_on_condition(self) -> Bool { @cursor.column < @sheet.table().columns.size }
 
 // A new column goes after the cursor's, and always before the outcome.
 pub fn App.start_new_column(edit self, kind: ColumnKind) {
   @dialog = :form(forms.add_column(min(@cursor.column + 1, @sheet.table().columns.size), kind))
+}
+
+fn App.add_column(edit self, at: Size, column: Column) {
+  var table = copy @sheet.table()
+  columns.add(edit table, at, column)
+  @change(table, Cursor { ..@cursor, column: at }, "Added the column {column.name}")
 }
 
 pub fn App.start_editing_column(edit self) {
@@ -202,6 +225,14 @@ fn App.change_column(edit self, take table: Table, change: Str) {
   if lost > 0 { @notice = "{wording.lost_marks_text(lost)} {@notice}" }
 }
 
+fn App.edit_column(edit self, at: Size, column: Column) {
+  table = columns.redefined(@sheet.table(), at, column) catch e {
+    fail Refusal { field: none, message: e.message }
+  }
+
+  @change_column(table, "Changed the column {column.name}")
+}
+
 pub fn App.delete_column(edit self) {
   require @is_on_condition()
 
@@ -215,7 +246,7 @@ pub fn App.toggle_mark(edit self, conflict: Conflict) {
   whose = "rows {conflict.first + 1} and {conflict.second + 1}"
   if conflict.is_meant() {
     var table = copy @sheet.table()
-    table.marks.swap_remove(conflict.pair())
+    marks.remove(edit table, conflict.pair())
     @change(table, @cursor, "Removed the mark of {whose}")
   } else {
     @dialog = :form(forms.mark([conflict.pair()], whose))
@@ -237,41 +268,21 @@ pub fn App.start_marking_row(edit self) {
   }
 }
 
-fn App.apply_form(edit self, form: Form) {
+fn App.mark(edit self, pairs: [Pair], reason: Str) {
   var table = copy @sheet.table()
-  match form.purpose {
-    :add_row(at) => {
-      rows.insert(edit table, at, form.row(table.columns))
-      @change(table, Cursor { ..@cursor, row: at }, "Added row {at + 1}")
-    }
-    :edit_row(at) => {
-      table.rows[at] = form.row(table.columns)
-      @change(table, @cursor, "Changed row {at + 1}")
-    }
-    :add_column(at, kind) => {
-      column = form.column(kind, table.columns)
-      columns.add(edit table, at, column)
-      @change(table, Cursor { ..@cursor, column: at }, "Added the column {column.name}")
-    }
-    :edit_column(at, kind) => {
-      column = form.column(kind, table.columns[..at] + table.columns[at + 1..])
-      changed = columns.redefined(table, at, column) catch e {
-        fail Refusal { field: none, message: e.message }
-      }
+  for pair in pairs { marks.add(edit table, pair, reason) }
+  @change(table, @cursor, wording.marked_text(pairs))
+}
 
-      @change_column(changed, "Changed the column {column.name}")
-    }
-    :mark(pairs) => {
-      reason = form.reason()
-      for pair in pairs { marks.add(edit table, pair, reason) }
-      @change(table, @cursor, "Marked {forms.conflicts_text(pairs)} as meant")
-    }
-    :rename_outcome(from) => {
-      to = form.new_outcome()
-      joining = if outcomes.joins_two(table, from, to) { ", joining two outcomes" } else { "" }
-      change = "Renamed \"{from}\" to \"{to}\" in {forms.rows_text(table, from)}{joining}"
-      @change(outcomes.renamed(table, from, to), @cursor, change)
-    }
+fn App.apply_form(edit self, form: Form) {
+  present = @sheet.table().columns
+  match form.purpose {
+    :add_row(at) => @add_row(at, form.row(present))
+    :edit_row(at) => @edit_row(at, form.row(present))
+    :add_column(at, kind) => @add_column(at, form.column(kind, present))
+    :edit_column(at, kind) => @edit_column(at, form.column(kind, present[..at] + present[at + 1..]))
+    :mark(pairs) => @mark(pairs, form.reason())
+    :rename_outcome(from) => @rename_outcome(from, form.new_outcome())
     :try_case => {}
   }
 }

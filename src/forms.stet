@@ -4,6 +4,7 @@ import ./meaning { is_limited_to, is_read_as }
 import ./notation { Problem }
 import ./rules { Cell, Column, Pair, Places, Range, Row, Table }
 import ./sheet { outcome_title }
+import ./wording
 
 pub data Field { label: Text, text: Text = "", placeholder: Text = "", hint: Text }
 
@@ -167,30 +168,20 @@ pub fn Form.column(self, kind: ColumnKind, others: [Column]) -> Column {
   }
 }
 
-// Names these conflicts, as in "4 conflicts".
-pub fn conflicts_text(conflicts: [Pair]) -> Text {
-  conflicts.size.with_noun("conflict", "conflicts")
-}
-
 // `whose` names their rows, as in "row 2".
 pub fn mark(take conflicts: List<Pair>, whose: Str) -> Form {
-  title = "Mark {conflicts_text(conflicts)} of {whose} as meant"
+  title = "Mark {wording.conflicts_text(conflicts)} of {whose} as meant"
   hint = "Say why it's meant, or leave this blank."
   Form { purpose: :mark(conflicts), title, fields: [Field { label: "Reason", hint }] }
 }
 
 pub fn Form.reason(self) -> Text { @read(0, text => notation.read_reason(text)) }
 
-// Counts the rows that have this outcome, as in "2 rows".
-pub fn rows_text(table: Table, outcome: Str) -> Text {
-  table.rows.count(row => row.outcome == outcome).with_noun("row", "rows")
-}
-
 pub fn rename_outcome(table: Table, from: Str) -> Form {
   hint = "Marks follow a new name. One that's in use joins two outcomes, and no mark follows it."
   Form {
     purpose: :rename_outcome(from),
-    title: "Rename the outcome of {rows_text(table, from)}",
+    title: "Rename the outcome of {wording.rows_text(table, from)}",
     fields: [Field { label: "New name", text: from, hint }],
   }
 }

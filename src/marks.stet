@@ -1,4 +1,4 @@
-// Marks conflicts as meant.
+// Marks conflicts as meant, and removes their marks.
 import ./rules { Cell, End, Mark, Pair, Range, Table, is_above, is_below, matches }
 
 // Returns whichever end lets less in, as it was written.
@@ -81,3 +81,5 @@ pub fn add(edit table: Table, pair: Pair, reason: Str) {
   table.marks.swap_remove((pair.1, pair.0))
   table.marks[pair] = mark
 }
+
+pub fn remove(edit table: Table, pair: Pair) { table.marks.swap_remove(pair) }

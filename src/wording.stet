@@ -1,8 +1,10 @@
-// Puts cases and findings into words, for the screen and for an export. People count rows from 1.
+// Puts cases, findings and the counts in notices into words, for the screen and for an export.
+// People count rows from 1.
 import ./conflicts { Standing }
 import ./notation { cell_text, value_text }
+import ./outcomes
 import ./review { Finding, Review }
-import ./rules { Cell, Column, Table, deciding_row, matches }
+import ./rules { Cell, Column, Pair, Table, deciding_row, matches }
 
 fn setting_text(column: Column, value: Int) -> Text {
   claim result.starts_with(column.name) and result.ends_with(value_text(column, value))
@@ -113,6 +115,24 @@ pub fn trial(table: Table, case: [Int]) -> List<Text> {
 
   if not later.is_empty() { lines.push("It also matches {later.join(", ")}.") }
   lines
+}
+
+// Names these conflicts, as in "4 conflicts".
+pub fn conflicts_text(conflicts: [Pair]) -> Text {
+  conflicts.size.with_noun("conflict", "conflicts")
+}
+
+pub fn marked_text(conflicts: [Pair]) -> Text { "Marked {conflicts_text(conflicts)} as meant" }
+
+// Counts the rows that have this outcome, as in "2 rows".
+pub fn rows_text(table: Table, outcome: Str) -> Text {
+  table.rows.count(row => row.outcome == outcome).with_noun("row", "rows")
+}
+
+// `table` is the one from before the rename.
+pub fn renamed_text(table: Table, from: Str, to: Str) -> Text {
+  joining = if outcomes.joins_two(table, from, to) { ", joining two outcomes" } else { "" }
+  "Renamed \"{from}\" to \"{to}\" in {rows_text(table, from)}{joining}"
 }
 
 pub fn lost_marks_text(count: Size) -> Text { "{count.with_noun("mark", "marks")} went." }
