@@ -7,13 +7,7 @@ import ./table_file { Contents }
 
 pub data Failure { message: Text }
 
-// How long the warning of another's change has to show before that can be overwritten.
-const time_to_read = 1s
-
-pub type SaveState =
-  | saved
-  | changed_elsewhere(warned_for: Duration)  // how long the warning has shown since that save
-  | failed(Text)
+pub type SaveState = saved | changed_elsewhere | failed(Text)
 
 // What this run last read from the table's file or wrote there, and how its latest save went.
 pub type Store {
@@ -52,7 +46,7 @@ pub fn open(path: Path) -> (Contents, Store) {
 }
 
 fn state_after(error: io.Error) -> SaveState {
-  if error.reason is :changed { :changed_elsewhere(0s) } else { :failed("{error}") }
+  if error.reason is :changed { :changed_elsewhere } else { :failed("{error}") }
 }
 
 spec fn is_own(store: Store, contents: Snapshot) -> Bool {
@@ -86,11 +80,8 @@ pub fn Store.save(edit self, path: Path, table: Table) {
   claim if @attempted is some(attempt) { is_file_of(attempt, table) or is_own(old self, attempt) }
 
   // No other failure can lead to an overwrite.
-  claim (@state is :changed_elsewhere(_))
+  claim (@state is :changed_elsewhere)
     == Snapshot.replace_if_unchanged failed io.Error { reason: :changed, .. }
-
-  // Each save starts the wait for an overwrite again.
-  claim not @may_overwrite()
 
   @table = proof_only(table)
   if @attempted is some(attempt) {
@@ -113,17 +104,9 @@ pub fn Store.save(edit self, path: Path, table: Table) {
   (@known, @state) = (Frozen.of(Snapshot { bytes }), :saved)
 }
 
-pub fn Store.may_overwrite(self) -> Bool {
-  @state is :changed_elsewhere(warned_for) and warned_for >= time_to_read
-}
-
-pub fn Store.count_time_warned(edit self, time: Duration) {
-  if edit @state is :changed_elsewhere(warned_for) { warned_for += time }
-}
-
 // Saves over another's change, which the user must have been told of.
 pub fn Store.overwrite(edit self, path: Path, table: Table) {
-  proved require @may_overwrite()
+  proved require @state == :changed_elsewhere
   claim if @state == :saved { @table == table }
   claim never uses files except [files.read, Store.save]
 
@@ -133,16 +116,6 @@ pub fn Store.overwrite(edit self, path: Path, table: Table) {
   })
 
   @save(path, table)
-}
-
-pub fn Store.warning(self) -> Text {
-  claim result.is_empty() == (@state == :saved)
-
-  match @state {
-    :saved => ""
-    :changed_elsewhere(_) => "Not saved: another program changed the file. Press O to overwrite it."
-    :failed(reason) => "Not saved: {reason}. Press S to try again."
-  }
 }
 
 // Replaces only an earlier export, so a mistaken name can't destroy the table or another document.

@@ -11,6 +11,7 @@ import extra/term_ui as ui
 import ./app { App }
 import ./files { Failure, Store }
 import ./report
+import ./saver { Saver }
 import ./sheet { Sheet }
 import ./table_file
 import ./view
@@ -31,40 +32,16 @@ claim never uses files except [files.read, Store.save, files.export]
 // takes. Only then can it print a table that couldn't be saved.
 const time_to_stop = Duration.from_ms(Int.max_value())
 
-// The warning of another's change is timed in steps of this size.
-const warning_step = 50ms
-
-// `idle_since` is when `respond` last returned.
-type State { app: App, store: Store, idle_since: MonotonicTime }
+type State { app: App, saver: Saver }
   // No change can go unnoticed.
-  claim if @store.state == :saved { @store.table == @app.sheet.table() }
+  claim if @saver.is_saved() { @saver.store.table == @app.sheet.table() }
 
-// A key doesn't say when it was pressed, and may have waited behind slow work. So only time that's
-// spent waiting for keys counts, which can't pass while an O is queued. A step that's late, as
-// after Ctrl-Z, counts no more than any other.
-fn time_warning(edit state: State) {
-  if state.store.state is not :changed_elsewhere(_) or state.store.may_overwrite() { return }
-  if state.app.dialog is none and ui.every("warning", warning_step) {
-    state.store.count_time_warned(min(Clock.monotonic() - state.idle_since, warning_step))
-  }
-}
+fn save_then_check(edit state: State) {
+  change = state.app.unchecked else return
 
-fn save_changes(edit state: State, path: Path) {
-  if state.app.unchecked is some(change) {
-    // A signal may have come already, while a form was being read.
-    as_cleanup(() => state.store.save(path, change.table))
-    state.app.check()
-  }
-
-  if state.store.state != :saved and ui.is_pressed(:char('S')) {
-    state.store.save(path, state.app.sheet.table())
-  }
-
-  if state.store.may_overwrite() and ui.is_pressed(:char('O')) {
-    state.store.overwrite(path, state.app.sheet.table())
-  }
-
-  state.app.warning = state.store.warning()
+  // A signal may have come already, while a form was being read.
+  as_cleanup(() => state.saver.save(change.table))
+  state.app.check()
 }
 
 fn export(edit app: App, path: Path, title: Str) {
@@ -75,11 +52,11 @@ fn export(edit app: App, path: Path, title: Str) {
 }
 
 // Draws the screen and handles a key.
-fn respond(edit state: State, path: Path, report_path: Path, file_name: Str) {
+fn respond(edit state: State, report_path: Path, file_name: Str) {
   // After every key, the table on the screen is the one that was saved, or else there's a warning.
   claim state.app.unchecked is none
-  claim state.app.warning.is_empty() == (state.store.state == :saved)
-  claim if state.store.state == :saved { state.store.table == state.app.sheet.table() }
+  claim state.app.warning.is_empty() == state.saver.is_saved()
+  claim if state.saver.is_saved() { state.saver.store.table == state.app.sheet.table() }
 
   // However long a check takes, no edit waits for it to be saved.
   claim before Sheet.new(checked) { Store.save(table: checked) called }
@@ -87,11 +64,13 @@ fn respond(edit state: State, path: Path, report_path: Path, file_name: Str) {
   // Another's change is overwritten only at the key for that.
   claim before Store.overwrite(_, _, _) { last ui.is_pressed(key: :char('O')) returned true }
 
-  time_warning(edit state)
+  state.saver.stop_idling(is_warning_covered: state.app.dialog is not none)
   view.show(edit state.app, file_name)
-  save_changes(edit state, path)
+  save_then_check(edit state)
+  state.saver.handle_keys(state.app.sheet.table())
+  state.app.warning = state.saver.warning()
   if ui.is_pressed(:char('x'), help: "export") { export(edit state.app, report_path, file_name) }
-  state.idle_since = Clock.monotonic()
+  state.saver.start_idling()
 }
 
 fn run(options: Options) -> ui.Ending {
@@ -99,7 +78,7 @@ fn run(options: Options) -> ui.Ending {
   file_name: Text = options.file.text().cut_last('/').1 else options.file.text()
   report_path: Path = if options.report is some(file) { file.path() } else { "./{file_name}.md" }
   (contents, store) = files.open(path)
-  var state = State { app: App(contents.table), store, idle_since: Clock.monotonic() }
+  var state = State { app: App(contents.table), saver: Saver(path, store) }
   if contents.lost_marks > 0 {
     lost = wording.lost_marks_text(contents.lost_marks)
     state.app.notice = "{lost} Rows or columns were changed in the file."
@@ -107,7 +86,7 @@ fn run(options: Options) -> ui.Ending {
 
   (ending, received) = terminal.full_screen(time_to_stop, screen => with ScreenIo = screen.io() {
     ui.run(edit state, (edit draft, edit provider) => with ui.View = edit provider {
-      respond(edit draft, path, report_path, file_name)
+      respond(edit draft, report_path, file_name)
     })
   }) catch e {
     fail Failure { message: "can't use the terminal: {e}" }
@@ -116,11 +95,9 @@ fn run(options: Options) -> ui.Ending {
   // If a signal stopped the program, it exits by that signal once main has returned.
   if received is some(signal) { Signals.exit_with_signal(signal) }
 
-  if state.store.state != :saved {
-    as_cleanup(() => state.store.save(path, state.app.sheet.table()))
-  }
+  if not state.saver.is_saved() { as_cleanup(() => state.saver.save(state.app.sheet.table())) }
 
-  if state.store.state != :saved {
+  if not state.saver.is_saved() {
     Console.print(table_file.encode(state.app.sheet.table()))
     fail Failure { message: "the table couldn't be saved, so it's printed above" }
   }
