@@ -25,6 +25,13 @@ data Options {
 
 Options is cli.Cli { file as "FILE", report as "--export REPORT" }
 
+// The title of the screen and of an export.
+fn Options.file_name(self) -> Text { @file.text().cut_last('/').1 else @file.text() }
+
+fn Options.report_path(self) -> Path {
+  if @report is some(file) { file.path() } else { "./{@file_name()}.md" }
+}
+
 // Only the store and the export write files, and each has rules about what it may replace.
 claim never uses files except [files.read, Store.save, files.export]
 
@@ -36,6 +43,17 @@ type State { app: App, saver: Saver }
   // No change can go unnoticed.
   claim if @saver.is_saved() { @saver.store.table == @app.sheet.table() }
 
+fn State.open(path: Path) -> State {
+  (contents, store) = files.open(path)
+  var app = App(contents.table)
+  if contents.lost_marks > 0 {
+    lost = wording.lost_marks_text(contents.lost_marks)
+    app.notice = "{lost} Rows or columns were changed in the file."
+  }
+
+  State { app, saver: Saver(path, store) }
+}
+
 fn save_then_check(edit state: State) {
   change = state.app.unchecked else return
 
@@ -44,15 +62,16 @@ fn save_then_check(edit state: State) {
   state.app.check()
 }
 
-fn export(edit app: App, path: Path, title: Str) {
+fn export(edit app: App, options: Options) {
+  path = options.report_path()
   app.notice = "Exported to {path.display()}."
-  files.export(path, report.markdown(app.sheet.review, title)) catch e {
+  files.export(path, report.markdown(app.sheet.review, options.file_name())) catch e {
     app.notice = "Not exported: {e.message}."
   }
 }
 
 // Draws the screen and handles a key.
-fn respond(edit state: State, report_path: Path, file_name: Str) {
+fn respond(edit state: State, options: Options) {
   // After every key, the table on the screen is the one that was saved, or else there's a warning.
   claim state.app.unchecked is none
   claim state.app.warning.is_empty() == state.saver.is_saved()
@@ -65,28 +84,18 @@ fn respond(edit state: State, report_path: Path, file_name: Str) {
   claim before Store.overwrite(_, _, _) { last ui.is_pressed(key: :char('O')) returned true }
 
   state.saver.stop_idling(is_warning_covered: state.app.dialog is not none)
-  view.show(edit state.app, file_name)
+  view.show(edit state.app, options.file_name())
   save_then_check(edit state)
   state.saver.handle_keys(state.app.sheet.table())
   state.app.warning = state.saver.warning()
-  if ui.is_pressed(:char('x'), help: "export") { export(edit state.app, report_path, file_name) }
+  if ui.is_pressed(:char('x'), help: "export") { export(edit state.app, options) }
   state.saver.start_idling()
 }
 
-fn run(options: Options) -> ui.Ending {
-  path = options.file.path()
-  file_name: Text = options.file.text().cut_last('/').1 else options.file.text()
-  report_path: Path = if options.report is some(file) { file.path() } else { "./{file_name}.md" }
-  (contents, store) = files.open(path)
-  var state = State { app: App(contents.table), saver: Saver(path, store) }
-  if contents.lost_marks > 0 {
-    lost = wording.lost_marks_text(contents.lost_marks)
-    state.app.notice = "{lost} Rows or columns were changed in the file."
-  }
-
+fn edit_on_terminal(edit state: State, options: Options) -> ui.Ending {
   (ending, received) = terminal.full_screen(time_to_stop, screen => with ScreenIo = screen.io() {
     ui.run(edit state, (edit draft, edit provider) => with ui.View = edit provider {
-      respond(edit draft, report_path, file_name)
+      respond(edit draft, options)
     })
   }) catch e {
     fail Failure { message: "can't use the terminal: {e}" }
@@ -94,14 +103,23 @@ fn run(options: Options) -> ui.Ending {
 
   // If a signal stopped the program, it exits by that signal once main has returned.
   if received is some(signal) { Signals.exit_with_signal(signal) }
+  ending
+}
 
-  if not state.saver.is_saved() { as_cleanup(() => state.saver.save(state.app.sheet.table())) }
-
+// The last chance for a table whose save has failed.
+fn save_or_print(edit state: State) {
+  table = state.app.sheet.table()
+  if not state.saver.is_saved() { as_cleanup(() => state.saver.save(table)) }
   if not state.saver.is_saved() {
-    Console.print(table_file.encode(state.app.sheet.table()))
+    Console.print(table_file.encode(table))
     fail Failure { message: "the table couldn't be saved, so it's printed above" }
   }
+}
 
+fn run(options: Options) -> ui.Ending {
+  var state = State.open(options.file.path())
+  ending = edit_on_terminal(edit state, options)
+  save_or_print(edit state)
   ending
 }
 
