@@ -1,35 +1,76 @@
 # ruletable
 
-A full-screen terminal editor for a table of business rules, such as when a customer gets a refund.
-Each row has a condition for each column and an outcome, and the first row that matches a case
-decides it. After each edit you see the rows that conflict, the rows that earlier ones hide and the
-cases that nothing covers, each with an example, and the rows that could safely be merged. You can
-mark a conflict as meant, and it opens again if it changes.
+ruletable is a full-screen terminal editor for a table of business rules, such as when a customer gets a
+refund. Each row has a condition for each column and an outcome. A *case* is one possible value for each
+column, and the first row that matches a case decides its outcome.
 
-```
-╭ Rules: refunds.json ─────────────────────────────────────────────────────────╮
-│ #  Days     Amount  Reason          Opened  Outcome                          │
-│ 1  <= 90    *       damaged         *       refund                  conflict │
-│●2  <= 30    *       late            *       refund                  conflict │
-│ …                                                                            │
-│●6 ▸30..90   *       late, unwanted  *       store credit            conflict │
-╰──────────────────────────────────────────────────────────────────────────────╯
-╭ Findings: 4 conflicts, 1 hidden row, 1 gap ──────────────────────────────────╮
-│Conflict  Row 2 says "refund" where row 6 says "store credit".                │
-│──────────────────────────────────────────────────────────────────────────────│
-│Example: Days = 30, Amount = 0.01, Reason = late, Opened = yes.               │
-│Row 2 matches it first, so it gets "refund".                                  │
-╰──────────────────────────────────────────────────────────────────────────────╯
-```
+After each edit, the program lists its *findings*. It gives an example case for each of the first three kinds.
+- A **conflict** is two rows that match the same case and have different outcomes.
+- A **hidden row** never applies, because earlier rows take all of its cases.
+- A **gap** is a set of cases that no row matches.
+- A **merge** is two rows that could be one, without changing any outcome.
 
-## Running it
+You can also try a case of your own, mark a conflict as meant, and export the rules with examples.
+
+## An example
+
+Build the program, and open a copy of the sample policy. Use a copy, since each change is saved as it's made.
 
     stet build
     cp examples/refunds.json tmp/
     tmp/main tmp/refunds.json --export tmp/refunds.md
 
-Name a file that doesn't exist to start a new table. Each change is saved as it's made. Without
-`--export`, the export goes to the current folder, under the table's file name with `.md` added.
+Press Tab to go to the findings, and Down to select the second. A terminal of 80 columns and 24 lines now
+shows this:
+
+```
+╭ Rules: refunds.json ─────────────────────────────────────────────────────────╮
+│ #  Days     Amount  Reason          Opened  Outcome                          │
+│ 1  <= 90    *       damaged         *       refund                  conflict┃│
+│●2  <= 30    *       late            *       refund                  conflict┃│
+│ 3  <= 30    *       unwanted        no      refund                  conflict┃│
+│ 4  <= 30    < 50    unwanted        yes     store credit                    ┃│
+│ 5  <= 30    > 50    unwanted        yes     no refund               conflict┃│
+│●6 ▸30..90   *       late, unwanted  *       store credit            conflict┃│
+│ 7  <= 14    < 20    damaged         *       replace                   hidden┃│
+│ 8  91..365  *       *               *       no refund                        │
+│Days takes whole numbers, >= 0.                                               │
+╰──────────────────────────────────────────────────────────────────────────────╯
+╭ Findings: 4 conflicts, 1 hidden row, 1 gap ──────────────────────────────────╮
+│Conflict  Row 1 says "refund" where row 7 says "replace".                    ┃│
+│Conflict  Row 2 says "refund" where row 6 says "store credit".               ┃│
+│Conflict  Row 3 says "refund" where row 6 says "store credit".               ┃│
+│Conflict  Row 5 says "no refund" where row 6 says "store credit".             │
+│Hidden    Row 7 never applies, since earlier rows take all its cases.         │
+│──────────────────────────────────────────────────────────────────────────────│
+│Example: Days = 30, Amount = 0.01, Reason = late, Opened = yes.               │
+│Row 2 matches it first, so it gets "refund".                                  │
+╰──────────────────────────────────────────────────────────────────────────────╯
+
+enter go to row  m mark  t try  v view  u undo  ? all keys  q quit  x export
+```
+
+Rows 2 and 6 both take in day 30, and they disagree about it. Store credit should start on day 31.
+
+1. Press Enter to go to row 6, and Enter again to edit it.
+2. Press Ctrl-U to clear Days, type `31..90` and press Enter. That ends three of the four conflicts, and the
+   findings now say `1 conflict, 1 hidden row, 1 gap`.
+3. Press `x`. The screen says `Exported to tmp/refunds.md.`
+4. Press `q` to quit.
+
+tmp/refunds.json now has the change. tmp/refunds.md has the rules, an example of each row that applies, and the
+findings that are left, such as this one:
+
+```
+- **Gap:** No row covers Days <= 30; Amount 50; Reason: unwanted; Opened: yes.
+  Example: Days = 0, Amount = 50.00, Reason = unwanted, Opened = yes.
+  No row matches it, so it has no outcome.
+```
+
+## Editing your own table
+
+Name a file that doesn't exist to start a new table. Without `--export`, the export goes to the current
+folder, under the table's file name with `.md` added.
 
 | Key | What it does |
 |-|-|
@@ -60,8 +101,8 @@ When you type a choice, in a cell or to try a case, its start is enough if just 
 and you've typed none of the digits 0 to 9. With a digit it has to be the whole choice, in upper or lower
 case, or it's refused. So `un` is `unwanted`, but `5` is never `50`.
 
-A number column has a count of decimal places, and may have a range of possible values. A *case* is
-one possible value for each column, and only those are checked for gaps.
+A number column has a count of decimal places, and may have a range of possible values. Only the values
+that are possible are checked for gaps.
 
 ## Conflicts that are meant
 
@@ -84,9 +125,6 @@ The proofs cover every table, but not that the work finishes, or does so without
 meaning of a table from src/rules.stet and of a typed range from src/meaning.stet, and assume that Stet's
 own libraries keep their claims.
 
-Two jobs are only tested throughout: that a key or a form makes the change that you asked for, to the row
-or column that you chose, and that the screen draws what was found.
-
 **Findings** (src/review.stet, src/sheet.stet, src/wording.stet)
 - Each conflict's example matches both rows, and their outcomes differ. Every such pair is listed,
   as open or as meant.
@@ -95,38 +133,31 @@ or column that you chose, and that the screen draws what was found.
 - A row is called hidden exactly when it decides no case. Every other row decides its example.
 - A row is labelled "conflict" exactly when it's in an open conflict and isn't hidden.
 - After every key, the findings and the labels are about the table as it is now.
-- The text of a finding's example has every column's name, and the value that was found for it. The rest
-  of the wording is only tested, such as row numbers and the conditions of a gap or a merge.
+- The text of a finding's example has every column's name, and the value that was found for it.
 
-**Marks** (src/conflicts.stet, src/marks.stet, src/rows.stet, src/columns.stet, src/merges.stet)
+**Marks** (src/conflicts.stet, src/marks.stet, src/rows.stet, src/columns.stet, src/merge_rows.stet)
 - A conflict is meant exactly when its mark has the rows' present order and outcomes, and covers every
   case that they share. Any other conflict with a mark counts as changed. If only its cases have grown,
   its example is one that the mark doesn't cover.
 - A new mark covers just the cases that its rows share, replaces their old one and touches no other.
-  Removing a mark is only tested.
 - When a row is added, moved or deleted, the rows that remain keep just the marks that they had with each
   other, and a new row has none.
 - A new column keeps every mark. A mark that's kept through any column's change covers the same cases as
-  before, of those that are possible both before and after. Which marks go, and their count, are only tested.
-- A merged row's mark covers only cases that were already meant between one of the merged rows and that
-  same other row, in the same order. That it gets every such mark, with the reasons, is only tested, as is
-  that the other rows keep their marks.
+  before, of those that are possible both before and after.
+- Of the cases that are possible when two rows are merged, the new row's mark covers only those that were
+  already meant between one of the two and that same other row, in the same order.
 
 **Ranges** (src/notation.stet)
 - A range that's accepted, from a form or from the file, takes in just the values that pass the
-  comparisons that were written, and no number is rounded. That a valid range is accepted is only
-  tested, as are writing a range out, and reading or completing choices.
+  comparisons that were written, and no number is rounded.
 
-**Changes** (src/merges.stet, src/columns.stet, src/app.stet)
+**Changes** (src/merges.stet, src/merge_rows.stet, src/columns.stet, src/app.stet)
 - A merge that's offered or made changes no case's outcome, and gives none to a case that had none.
-  That every safe merge is offered is only tested.
 - A new column changes no outcome. After a change to a column's decimal places, range or choices,
-  every case that's still possible has the outcome that it had, or still has none. A new name in an old
-  choice's place, in a list of the same length, counts as that same choice. So if you replace `unwanted`
-  with `fraud`, fraud gets its outcomes and its marks.
-- Which changes to a column are refused is only tested, as is whether rows and marks take in a new choice.
-- Every change of the table can be undone, which brings back the table from before it. A redo straight
-  after that brings back the one that was undone. That a new edit leaves nothing to redo is only tested.
+  every case that's still possible has the outcome that it had, or still has none. A renamed choice counts
+  as the same choice.
+- Every change of the table can be undone, which brings back the table from before it, with its marks. A redo
+  straight after that brings back the one that was undone.
 
 **Renaming an outcome** (src/outcomes.stet)
 - Every case is decided by the same row as before. Just the rows that had the old outcome get the new
@@ -135,18 +166,14 @@ or column that you chose, and that the screen draws what was found.
   new name exactly when that row is renamed, the mark recorded the old name and no other row has the new one.
 - Unless two outcomes are joined, a conflict that was meant stays meant. An open one becomes meant only if
   the rename gives a row back the outcome that it had in the mark.
-- The notice, and that a rename is a single step to undo, are only tested.
 
-**Saving** (src/main.stet, src/files.stet)
+**Saving** (src/main.stet, src/saver.stet, src/files.stet)
 - After every key, the table is the one that was last read or saved, or else there's a warning to show.
-  That the file's text reads back as the same table, with its marks, is only tested.
-- No edit is checked until a save of it has been tried. That a signal or a closed terminal doesn't cut that
-  save short is only tested.
+- No edit is checked until a save of it has been tried.
 - A file that can't be read, or whose text is refused, is never opened as a new table.
 - Each save first checks that the file still holds what this run last read, wrote or tried to write, and
   stops if it doesn't. The next section says what that check can miss. Only `O` saves over another's change,
-  and only after the latest save has found one. That it waits until the warning has been on the screen for
-  a second is only tested.
+  and only after the latest save has found one.
 - Nothing but a save or an export writes a file.
 
 ## What's checked at run time
@@ -158,10 +185,26 @@ typed or read, and is refused if no value fits it.
 
 ## What's only tested
 
-Besides what's named above: edits to rows, what deleting a column does to the rows, trying a case, the
-order and the counts of the findings, marks in a file that's edited by hand, the export and what it may
-replace, and saving or printing the table on the way out.
+No proof covers any of these:
+- **The screen** draws what was found. A key or a form makes the change that you asked for, to the row or
+  column that you chose, and a case that you try gets the right answer.
+- **Findings** are ordered and counted rightly, and every safe merge is offered. The wording around an example
+  is right, such as row numbers and the conditions of a gap or a merge.
+- **Marks** can be removed, and follow rows that are edited by hand in the file. A column's change takes the
+  right marks with it, and counts them. A merged row gets every mark that it should, with the reasons, and the
+  other rows keep theirs.
+- **Ranges** that are valid are accepted, and are written out as they were meant. Choices are read and
+  completed rightly.
+- **Changes** to a column are refused when they should be. Deleting a column takes only its own cells, and rows
+  and marks take in a new choice only where they should. A new edit leaves nothing to redo.
+- **Renaming an outcome** gives the right notice, and is a single step to undo.
+- **Saving** writes text that reads back as the same table, with its marks. A signal or a closed terminal doesn't
+  cut a save short. `O` waits until the warning has been on the screen for a second. On the way out, an unsaved
+  table is saved or printed.
+- **The export** has the right contents, and replaces only what it may.
 
+`stet prove --thorough` checks the proofs, and `stet test --thorough --scripts` runs the tests, which work in
+these ways:
 - The checks are compared with a model that tries every case of small tables.
 - Marks are compared with a model of them, through drawn edits, renames, merges and undos.
 - On drawn tables of up to eight columns, the findings, the grid and the export are read back from
@@ -173,6 +216,21 @@ replace, and saving or printing the table on the way out.
   SIGTERM and a closed terminal.
 
 ## Limits
+
+- An edit whose check is very slow leaves a file that's as slow to open.
+- If a save has failed and the terminal is closed, there's nowhere to print the table, so the unsaved changes
+  are lost unless one last save works.
+- An export replaces any earlier export of that name, even another table's. Exporting a/t.json and then
+  b/t.json from one folder leaves only the second.
+- A choice that's replaced in its place, in a list of the same length, is taken as renamed, with no notice of
+  that. So if you replace `unwanted` with `fraud`, fraud gets its outcomes and its marks. But a name that's still
+  in the list keeps its rows. If `Gold, Silver` becomes `Platinum, Gold`, a row for Gold is still for Gold.
+- A merged row's mark takes in values that its column allows only later. Say that Days stops at 30, and that you
+  mark rows for `0..10` and `11..30`, change the second to `11..365` and merge them. If you then widen Days, 31
+  to 365 count as meant. So does 10.5, if you give Days a decimal place.
+- Renaming a column by hand in the file loses the marks on it at the next edit. Rename it with `e` to keep them.
+
+### Speed
 
 The checks run on opening and after each edit, and the screen waits for them. The edit is saved first, but
 Ctrl-C, SIGTERM and closing the terminal don't end the program until the check is over. These times were
